@@ -1,0 +1,44 @@
+// The arithmetic of one budget.
+//
+// A budget is counted in credit, of which `credit_per_unit` makes one unit. A steady budget earns a
+// whole amount of credit each millisecond, so rounding never gains or loses anything.
+import ./units { Instant, Period, Units, day_ms, max_units }
+
+// An empty budget is full again after `refill_period`.
+pub data Budget { limit: Units, refill_period: Period }
+
+type Credit = i128 where 0 <= it <= i128(max_units) * 366 * day_ms
+
+// What one user, team or the whole service had left of a Budget when it last spent.
+pub type Meter { credit: Credit, since: Instant }
+
+fn Budget.credit_per_unit(self) -> Period { @refill_period }
+
+fn Budget.credit_for(self, units: Units) -> Credit { i128(units) * @credit_per_unit() }
+
+pub fn Budget.full_meter(self) -> Meter { Meter { credit: @credit_for(@limit), since: 0 } }
+
+fn Budget.credit_at(self, meter: Meter, now: Instant) -> Credit {
+  earned = i128(max(now - meter.since, 0)) * @limit
+  min(meter.credit + earned, @credit_for(@limit))
+}
+
+// How many whole units can be spent at `now`.
+pub fn Budget.left(self, meter: Meter, now: Instant) -> Units {
+  Int(@credit_at(meter, now) / @credit_per_unit())
+}
+
+// Returns the meter after `cost` has been spent.
+pub fn Budget.spend(self, meter: Meter, cost: Units, now: Instant) -> Meter {
+  require cost <= @left(meter, now)
+
+  Meter { credit: @credit_at(meter, now) - @credit_for(cost), since: max(meter.since, now) }
+}
+
+// How many milliseconds it takes until a cost that doesn't fit yet does.
+pub fn Budget.wait_ms(self, meter: Meter, cost: Units, now: Instant) -> Int {
+  require @left(meter, now) < cost <= @limit
+
+  missing = @credit_for(cost) - meter.credit
+  meter.since + Int((missing + @limit - 1) / @limit) - now
+}

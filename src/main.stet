@@ -1,0 +1,60 @@
+// verdicts --listen HOST:PORT
+//
+// A UDP server that decides whether a request fits its budgets. README.md has the protocol.
+import cli
+import io
+import net
+import serving
+import tasks
+import ./protocol
+import ./service { Service }
+import ./units { Instant }
+
+data Options is cli.Cli {
+  listen: net.Address,  // where application servers send their datagrams
+}
+
+// Tells the time as the date at startup plus the time that has passed since. If it followed the
+// machine's date, setting that would refill budgets early, or make an advised wait too short.
+type SteadyClock { start_date: Moment, start: MonotonicTime }
+
+fn SteadyClock.new() -> SteadyClock {
+  SteadyClock { start_date: Clock.now(), start: Clock.monotonic() }
+}
+
+fn SteadyClock.now(self) -> Instant {
+  date = @start_date + (Clock.monotonic() - @start)
+  Instant.of(date.ms()) else panic("the machine's date isn't between 1970 and 9999")
+}
+
+// One task owns the state and answers one datagram at a time, so no two requests can interleave.
+// Returns true if it was canceled, and false if the socket failed.
+fn serve(socket: net.Socket, edit service: Service) -> Bool {
+  clock = SteadyClock.new()
+  var datagram = List<u8>()
+  while not tasks.is_canceled() {
+    datagram.clear()
+    match Udp.receive(socket, edit datagram, protocol.max_datagram_size) {
+      :ok(_, sender) => if service.answer(datagram, clock.now()) is some(reply) {
+        // A reply that can't be sent is like one that's lost: the sender asks again.
+        _ = Udp.reply(socket, sender, reply)
+      }
+      :refused | :timed_out => {}
+      :closed | :canceled | :malformed => break
+    }
+  }
+
+  tasks.is_canceled()
+}
+
+// The exit code is 2 for a bad option, and 1 for any other failure.
+fn main() -> u8 {
+  Options { listen } = cli.read<Options>("verdicts")
+  var service = Service.new()
+  _serving = serving.begin()
+  socket = net.listen_udp(listen.host, listen.port)
+  Console.line("listening on {listen}")
+  was_told_to_stop =
+    tasks.cancel_when(() => serve(socket, edit service), () => { _ = Signal.wait_for_term() })
+  if was_told_to_stop { 0 } else { io.report(1, "verdicts: the socket failed") }
+}

@@ -1,0 +1,69 @@
+// These tests run the real main on a simulated network and clock.
+import server/scenarios { checkpoint, move_clock, send_sigterm, udp_connect_to, wait, write_bytes }
+
+with scenarios
+
+fn with_server(scenario: fn()) {
+  scenarios.run(main, settings: ["--listen", "127.0.0.1:8090"], () => {
+    udp_connect_to("app", 8090)
+    scenario()
+  })
+}
+
+// Sends a datagram and returns the reply, or "" if there's none.
+fn ask(text: Str, from: Str = "app") -> Text { write_bytes(from, text, 1s).bytes().utf8_lossy() }
+
+fn advised_wait(reply: Str) -> Duration {
+  (_, digits) = reply.trim().cut_last('=')
+  Duration.from_ms(digits?.to_int() else panic("no wait in {reply}"))
+}
+
+// Returns a request's reply, and the machine's date at which it was sent.
+fn ask_timed(text: Str) -> (Text, Duration) {
+  sent_at = Duration.from_ms(checkpoint().at)
+  (ask(text), sent_at)
+}
+
+test "a user spends a budget, and is allowed again after the advised wait" {
+  with_server(() => {
+    expect ask("check r1 ann red search 10") == "allow r1 budget=user left=0 wait_ms=0\n"
+    refusal = ask("check r2 ann red search 2")
+    expect refusal.starts_with("refuse r2 budget=user left=0 ")
+    expect ask("check r3 bob red search 1") == "allow r3 budget=user left=9 wait_ms=0\n"
+    wait(advised_wait(refusal))
+    expect ask("check r4 ann red search 2") == "allow r4 budget=user left=0 wait_ms=0\n"
+  })
+}
+
+test "a cost above the limit is refused for good" {
+  with_server(() => {
+    expect ask("check r1 ann red search 11") == "refuse r1 budget=user left=10 wait_ms=never\n"
+  })
+}
+
+test "setting the machine's date neither refills a budget nor lengthens a wait" {
+  with_server(() => {
+    (_, spent_at) = ask_timed("check r1 ann red search 10")
+    jump = each(-1h, 1h)
+    move_clock(jump)
+    (refusal, refused_at) = ask_timed("check r2 ann red search 2")
+    expect refused_at - jump + advised_wait(refusal) == spent_at + 2s
+  })
+}
+
+test "a bad request gets an error, and anything else gets no reply" {
+  with_server(() => {
+    expect ask("check r1 ann red search lots") == "error r1 bad_request\n"
+    expect ask("error r1 bad_request\n") == ""
+    expect ask("check r2 ann red search 1{" ".repeat(3000)}") == ""
+    expect ask("check r3 ann red search 1") == "allow r3 budget=user left=9 wait_ms=0\n"
+  })
+}
+
+test "SIGTERM stops the server at once" {
+  with_server(() => {
+    since = checkpoint()
+    send_sigterm()
+    expect since.exit_codes() == [0] and checkpoint().at - since.at < 1000
+  })
+}

@@ -1,0 +1,43 @@
+// The text of the datagrams, which README.md describes.
+import ./units { Name, Units }
+import ./verdict { Request, Verdict }
+
+// A valid request is well under this, and a longer datagram is dropped.
+pub const max_datagram_size = 2048
+
+pub type Command = check(Request) | malformed
+
+// The sender chooses the id, and the reply repeats it.
+pub data Message { id: Name, command: Command }
+
+pub type Problem = bad_request
+
+// Returns none unless the datagram begins with a command and an id. Those get no reply, so that two
+// servers can't be tricked into answering each other's errors forever.
+pub fn parse(datagram: [u8]) -> Message? {
+  words = datagram.words().list()
+  if words.size < 2 or words[0] != "check" { return none }
+  Message { id: try parse_name(words[1]), command: parse_check(words[2..]) else :malformed }
+}
+
+fn parse_check(arguments: [[u8]]) -> Command? {
+  [user, team, action, cost] = arguments else return none
+  :check(Request {
+    user: try parse_name(user),
+    team: try parse_name(team),
+    action: try parse_name(action),
+    cost: try Units.of(try cost.parse_digits(10)),
+  })
+}
+
+fn parse_name(word: [u8]) -> Name? { Name.of(try word.utf8()) }
+
+pub fn verdict_reply(id: Name, verdict: Verdict) -> Text {
+  match verdict {
+    :allow(budget, left) => "allow {id} budget={budget} left={left} wait_ms=0\n"
+    :refuse(budget, left, wait_ms) => "refuse {id} budget={budget} left={left} wait_ms={wait_ms}\n"
+    :refuse_forever(budget, left) => "refuse {id} budget={budget} left={left} wait_ms=never\n"
+  }
+}
+
+pub fn error_reply(id: Name, problem: Problem) -> Text { "error {id} {problem.name}\n" }
