@@ -1,4 +1,4 @@
-// verdicts --listen HOST:PORT
+// verdicts --listen HOST:PORT --rules FILE
 //
 // A UDP server that decides whether a request fits its budgets. README.md has the protocol.
 import cli
@@ -6,12 +6,14 @@ import io
 import net
 import serving
 import tasks
+import ./config
 import ./protocol
 import ./service { Service }
 import ./units { Instant }
 
 data Options is cli.Cli {
   listen: net.Address,  // where application servers send their datagrams
+  rules: cli.File,      // the JSON file of rules
 }
 
 // Tells the time as the date at startup plus the time that has passed since. If it followed the
@@ -47,10 +49,17 @@ fn serve(socket: net.Socket, edit service: Service) -> Bool {
   tasks.is_canceled()
 }
 
-// The exit code is 2 for a bad option, and 1 for any other failure.
+// The exit code is 2 for a bad option or file of rules, and 1 for any other failure.
 fn main() -> u8 {
-  Options { listen } = cli.read<Options>("verdicts")
-  var service = Service.new()
+  Options { listen, rules } = cli.read<Options>("verdicts")
+  loaded = config.parse(io.read(rules.path())) catch e {
+    return match e {
+      config.BadConfig(bad) => io.report(2, "verdicts: {rules}: {bad.reason}")
+      io.Error(error) => io.report(2, "verdicts: {error}")
+    }
+  }
+
+  var service = Service.new(loaded)
   _serving = serving.begin()
   socket = net.listen_udp(listen.host, listen.port)
   Console.line("listening on {listen}")

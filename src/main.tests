@@ -1,10 +1,20 @@
 // These tests run the real main on a simulated network and clock.
+import tasks
 import server/scenarios { checkpoint, move_clock, send_sigterm, udp_connect_to, wait, write_bytes }
 
 with scenarios
 
+const arguments: [Str] = ["--listen", "127.0.0.1:8090", "--rules", "rules.json"]
+
+const rules = `
+  {"rules": [
+    {"name": "user", "per": "user", "actions": ["search"], "limit": 10, "refills_in": "10s"},
+    {"name": "exports", "per": "team", "actions": ["export"], "limit": 7, "refills_in": "7d"}
+  ]}
+  `
+
 fn with_server(scenario: fn()) {
-  scenarios.run(main, settings: ["--listen", "127.0.0.1:8090"], () => {
+  scenarios.run(main, settings: arguments, files: [("rules.json", rules)], () => {
     udp_connect_to("app", 8090)
     scenario()
   })
@@ -65,5 +75,31 @@ test "SIGTERM stops the server at once" {
     since = checkpoint()
     send_sigterm()
     expect since.exit_codes() == [0] and checkpoint().at - since.at < 1000
+  })
+}
+
+test "an action that no rule covers is allowed" {
+  with_server(() => {
+    expect ask("check r1 ann red read 999") == "allow r1 budget=- left=- wait_ms=0\n"
+  })
+}
+
+test "twenty servers that ask at once get no more than the budget between them" {
+  with_server(() => {
+    for i in 0..20 { udp_connect_to("app-{i}", 8090) }
+    replies = simulate(only: [], () => {
+      tasks.map_index(20, i => ask("check r{i} user-{i} red export 1", from: "app-{i}"))
+    })
+
+    expect replies.count(reply => reply.starts_with("allow")) == 7
+    expect replies.count(reply => reply.starts_with("refuse")) == 13
+  })
+}
+
+test "the server doesn't start with a bad or missing file of rules" {
+  file = each("rules.json", "other.json")
+  scenarios.run(main, autostart: false, settings: arguments, files: [(file, "[]")], () => {
+    result = scenarios.run_command(arguments.join(" "))
+    expect result.exit_code == 2 and result.stderr.contains("rules.json")
   })
 }

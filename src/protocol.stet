@@ -34,6 +34,7 @@ fn parse_name(word: [u8]) -> Name? { Name.of(try word.utf8()) }
 
 pub fn verdict_reply(id: Name, verdict: Verdict) -> Text {
   match verdict {
+    :unlimited => "allow {id} budget=- left=- wait_ms=0\n"
     :allow(budget, left) => "allow {id} budget={budget} left={left} wait_ms=0\n"
     :refuse(budget, left, wait_ms) => "refuse {id} budget={budget} left={left} wait_ms={wait_ms}\n"
     :refuse_forever(budget, left) => "refuse {id} budget={budget} left={left} wait_ms=never\n"

@@ -5,6 +5,22 @@ pub data Request { user: Name, team: Name, action: Name, cost: Units }
 
 // `left` is what remains in the named budget after this verdict.
 pub type Verdict =
+  | unlimited  // No budget applies.
   | allow(budget: Name, left: Units)
   | refuse(budget: Name, left: Units, wait_ms: Int)
   | refuse_forever(budget: Name, left: Units)  // The cost is more than the budget's whole limit.
+
+pub fn Verdict.is_allowed(self) -> Bool { self is :unlimited | :allow(_, _) }
+
+// Of two refusals, the one with the longer wait is tighter. Of two that allow, it's the one with
+// less left.
+pub fn Verdict.is_tighter_than(self, other: Verdict) -> Bool { @tightness() > other.tightness() }
+
+fn Verdict.tightness(self) -> (Int, Int) {
+  match self {
+    :unlimited => (0, 0)
+    :allow(_, left) => (1, -left)
+    :refuse(_, _, wait_ms) => (2, wait_ms)
+    :refuse_forever(_, _) => (3, 0)
+  }
+}

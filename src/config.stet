@@ -1,0 +1,49 @@
+// Reads the operator's file of rules, which README.md describes.
+import json { Json }
+import time
+import ./budget { Budget }
+import ./rule { Rule, Scope }
+import ./units { Name, Period, Units }
+
+pub data Config { rules: List<Rule> }
+
+pub data BadConfig { reason: Text }
+
+data ConfigFile is Json { rules: List<RuleEntry> }
+
+// A rule without `actions` covers them all, so an empty list could only be a mistake.
+type Actions = List<Name> where not it.is_empty(), "can't be empty"
+
+data RuleEntry is Json { name: Name, per: Scope, actions: Actions?, limit: Units, refills_in: Text }
+
+pub fn parse(contents: [u8]) -> Config fails BadConfig {
+  file = json.decode_strict<ConfigFile>(contents) catch e { fail BadConfig { reason: "{e}" } }
+  var names = Set<Text>()
+  for entry in file.rules {
+    if not names.add(entry.name) {
+      fail BadConfig { reason: "two rules are named {entry.name}" }
+    }
+  }
+
+  Config { rules: file.rules.map(entry => entry.rule()) }
+}
+
+fn RuleEntry.rule(self) -> Rule fails BadConfig {
+  refill_period = parse_period(@refills_in, "refills_in of {@name}")
+  Rule {
+    name: @name,
+    per: @per,
+    actions: @actions,
+    budget: Budget { limit: @limit, refill_period },
+  }
+}
+
+fn parse_period(text: Str, setting: Str) -> Period fails BadConfig {
+  if time.parse_duration(text) is some(length)
+      and length.micros() % 1000 == 0
+      and Period.of(length.ms()) is some(period) {
+    return period
+  }
+
+  fail BadConfig { reason: "{setting} must be a time from 1ms to 366d, in whole milliseconds" }
+}

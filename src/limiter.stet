@@ -1,0 +1,32 @@
+// Decides a request by all of the rules at once.
+import ./ledger { Ledger }
+import ./rule { Rule }
+import ./units { Instant }
+import ./verdict { Request, Verdict }
+
+pub type Limiter { ledgers: List<Ledger> }
+
+pub fn Limiter.new(rules: [Rule]) -> Limiter {
+  Limiter { ledgers: rules.map(rule => Ledger.new(rule)) }
+}
+
+// Returns the tightest of the rules' verdicts. In a tie, that's the earlier rule's.
+fn Limiter.verdict(self, request: Request, now: Instant) -> Verdict {
+  var tightest = Verdict.unlimited
+  for ledger in @ledgers {
+    verdict = ledger.verdict(request, now)
+    if verdict.is_tighter_than(tightest) { tightest = verdict }
+  }
+
+  tightest
+}
+
+// Judges a request, and charges it if it's allowed.
+pub fn Limiter.decide(edit self, request: Request, now: Instant) -> Verdict {
+  verdict = @verdict(request, now)
+  if verdict.is_allowed() {
+    for edit ledger in @ledgers { ledger.charge(request, now) }
+  }
+
+  verdict
+}

@@ -1,0 +1,62 @@
+import ./budget { Budget }
+import ./rule { Scope }
+import ./units { Name, Period, Units }
+
+fn steady(name: Name, per: Scope, limit: Units, refill_period: Period) -> Rule {
+  Rule { name, per, budget: Budget { limit, refill_period } }
+}
+
+fn search(user: Name, team: Name, cost: Units) -> Request {
+  Request { user, team, action: "search", cost }
+}
+
+// Each of these earns one unit a second.
+fn three_scopes() -> Limiter {
+  Limiter.new([
+    steady("user", :user, 5, 5000),
+    steady("team", :team, 8, 8000),
+    steady("global", :global, 10, 10_000),
+  ])
+}
+
+test "users share their team's budget, and teams share the global one" {
+  var limiter = three_scopes()
+  expect limiter.decide(search("ann", "red", 4), 0) == :allow("user", 1)
+  expect limiter.decide(search("bob", "red", 4), 0) == :allow("team", 0)
+  expect limiter.decide(search("cat", "red", 1), 0) == :refuse("team", 0, 1000)
+  expect limiter.decide(search("dan", "blue", 1), 0) == :allow("global", 1)
+  expect limiter.decide(search("dan", "blue", 3), 0) == :refuse("global", 1, 2000)
+}
+
+test "a request that one budget refuses is charged to none" {
+  var limiter = three_scopes()
+  _ = limiter.decide(search("ann", "red", 5), 0)
+  before = limiter
+  expect limiter.decide(search("bob", "red", 4), 0) == :refuse("team", 3, 1000)
+  expect limiter.decide(search("bob", "red", 6), 0) == :refuse_forever("user", 5)
+  expect limiter == before
+}
+
+test "the advised wait is the longest of any budget's" {
+  var limiter = Limiter.new([steady("fast", :user, 1, 1000), steady("slow", :team, 1, 60_000)])
+  request = search("ann", "red", 1)
+  expect limiter.decide(request, 0) == :allow("fast", 0)
+  expect limiter.decide(request, 500) == :refuse("slow", 0, 59_500)
+  expect limiter.decide(request, 59_999) == :refuse("slow", 0, 1)
+  expect limiter.decide(request, 60_000) == :allow("fast", 0)
+}
+
+test "a rule covers only the actions that it lists" {
+  var limiter = Limiter.new([Rule { ..steady("mail", :user, 1, 1000), actions: ["send"] }])
+  request = search("ann", "red", 1)
+  expect limiter.decide(request, 0) == :unlimited
+  expect limiter.decide(Request { ..request, action: "send" }, 0) == :allow("mail", 0)
+  expect limiter.decide(request, 0) == :unlimited
+}
+
+test "a cost of zero is allowed, and shows what's left" {
+  var limiter = three_scopes()
+  _ = limiter.decide(search("ann", "red", 5), 0)
+  expect limiter.decide(search("ann", "red", 0), 0) == :allow("user", 0)
+  expect limiter.decide(search("ann", "red", 0), 2000) == :allow("user", 2)
+}

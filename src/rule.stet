@@ -1,0 +1,28 @@
+// One of the operator's rules: a budget, whose it is, and which actions it covers.
+import ./budget { Budget }
+import ./units { Name }
+import ./verdict { Request }
+
+// Each user or each team has a budget of its own, or everyone shares one.
+pub type Scope = user | team | global
+
+pub data Rule {
+  name: Name,
+  per: Scope,
+  budget: Budget,
+  actions: List<Name>? = none,  // With none, the rule covers every action.
+}
+
+pub fn Rule.applies_to(self, request: Request) -> Bool {
+  actions = @actions else return true
+  actions.has(request.action)
+}
+
+// Whose budget the request draws on.
+pub fn Rule.owner(self, request: Request) -> Str {
+  match @per {
+    :user => request.user
+    :team => request.team
+    :global => ""
+  }
+}
