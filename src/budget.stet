@@ -2,25 +2,39 @@
 //
 // A budget is counted in credit, of which `credit_per_unit` makes one unit. A steady budget earns a
 // whole amount of credit each millisecond, so rounding never gains or loses anything.
+import ./schedule { Schedule }
 import ./units { Instant, Period, Units, day_ms, max_units }
 
-// An empty budget is full again after `refill_period`.
-pub data Budget { limit: Units, refill_period: Period }
+pub type Refill =
+  | steady(Period)   // An empty budget is full again after this long.
+  | reset(Schedule)  // Nothing comes back until the next reset, and then it all does.
+
+pub data Budget { limit: Units, refill: Refill }
 
 type Credit = i128 where 0 <= it <= i128(max_units) * 366 * day_ms
 
 // What one user, team or the whole service had left of a Budget when it last spent.
 pub type Meter { credit: Credit, since: Instant }
 
-fn Budget.credit_per_unit(self) -> Period { @refill_period }
+fn Budget.credit_per_unit(self) -> Period {
+  match @refill {
+    :steady(period) => period
+    :reset(_) => 1
+  }
+}
 
 fn Budget.credit_for(self, units: Units) -> Credit { i128(units) * @credit_per_unit() }
 
 pub fn Budget.full_meter(self) -> Meter { Meter { credit: @credit_for(@limit), since: 0 } }
 
 fn Budget.credit_at(self, meter: Meter, now: Instant) -> Credit {
-  earned = i128(max(now - meter.since, 0)) * @limit
-  min(meter.credit + earned, @credit_for(@limit))
+  full = @credit_for(@limit)
+  earned = match @refill {
+    :steady(_) => i128(max(now - meter.since, 0)) * @limit
+    :reset(schedule) => if now >= schedule.next_reset(meter.since) { full } else { 0 }
+  }
+
+  min(meter.credit + earned, full)
 }
 
 // How many whole units can be spent at `now`.
@@ -39,6 +53,11 @@ pub fn Budget.spend(self, meter: Meter, cost: Units, now: Instant) -> Meter {
 pub fn Budget.wait_ms(self, meter: Meter, cost: Units, now: Instant) -> Int {
   require @left(meter, now) < cost <= @limit
 
-  missing = @credit_for(cost) - meter.credit
-  meter.since + Int((missing + @limit - 1) / @limit) - now
+  match @refill {
+    :steady(_) => {
+      missing = @credit_for(cost) - meter.credit
+      meter.since + Int((missing + @limit - 1) / @limit) - now
+    }
+    :reset(schedule) => schedule.next_reset(meter.since) - now
+  }
 }

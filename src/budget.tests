@@ -1,4 +1,4 @@
-const three_a_second = Budget { limit: 3, refill_period: 1000 }
+const three_a_second = Budget { limit: 3, refill: :steady(1000) }
 
 fn Budget.emptied_at(self, now: Instant) -> Meter { @spend(@full_meter(), @limit, now) }
 
@@ -26,9 +26,17 @@ test "spending doesn't lose the part of a unit that has been earned" {
 }
 
 test "the largest budget is exact over the longest period" {
-  budget = Budget { limit: max_units, refill_period: 366 * day_ms }
+  budget = Budget { limit: max_units, refill: :steady(366 * day_ms) }
   meter = budget.emptied_at(0)
   expect budget.wait_ms(meter, max_units, 0) == 366 * day_ms
   expect budget.left(meter, 183 * day_ms) == max_units / 2
   expect budget.left(meter, 253_402_300_799_999) == max_units
+}
+
+test "a scheduled budget comes back all at once, and nothing carries over" {
+  budget = Budget { limit: 5, refill: :reset(:minute) }
+  meter = budget.spend(budget.full_meter(), 3, 70_000)
+  times: List<Instant> = [70_000, 119_999, 120_000, 999_000]
+  expect times.map(now => budget.left(meter, now)) == [2, 2, 5, 5]
+  expect budget.wait_ms(meter, 3, 100_000) == 20_000
 }

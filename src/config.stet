@@ -1,8 +1,9 @@
 // Reads the operator's file of rules, which README.md describes.
 import json { Json }
 import time
-import ./budget { Budget }
+import ./budget { Budget, Refill }
 import ./rule { Rule, Scope }
+import ./schedule { Schedule }
 import ./units { Name, Period, Units }
 
 pub data Config { rules: List<Rule> }
@@ -14,7 +15,14 @@ data ConfigFile is Json { rules: List<RuleEntry> }
 // A rule without `actions` covers them all, so an empty list could only be a mistake.
 type Actions = List<Name> where not it.is_empty(), "can't be empty"
 
-data RuleEntry is Json { name: Name, per: Scope, actions: Actions?, limit: Units, refills_in: Text }
+data RuleEntry is Json {
+  name: Name,
+  per: Scope,
+  actions: Actions?,
+  limit: Units,
+  refills_in: Text?,
+  resets_every: Schedule?,
+}
 
 pub fn parse(contents: [u8]) -> Config fails BadConfig {
   file = json.decode_strict<ConfigFile>(contents) catch e { fail BadConfig { reason: "{e}" } }
@@ -29,12 +37,15 @@ pub fn parse(contents: [u8]) -> Config fails BadConfig {
 }
 
 fn RuleEntry.rule(self) -> Rule fails BadConfig {
-  refill_period = parse_period(@refills_in, "refills_in of {@name}")
-  Rule {
-    name: @name,
-    per: @per,
-    actions: @actions,
-    budget: Budget { limit: @limit, refill_period },
+  budget = Budget { limit: @limit, refill: @refill() }
+  Rule { name: @name, per: @per, actions: @actions, budget }
+}
+
+fn RuleEntry.refill(self) -> Refill fails BadConfig {
+  match (@refills_in, @resets_every) {
+    (some(period), none) => :steady(parse_period(period, "refills_in of {@name}"))
+    (none, some(schedule)) => :reset(schedule)
+    else => fail BadConfig { reason: "{@name} needs either refills_in or resets_every" }
   }
 }
 

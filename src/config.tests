@@ -9,7 +9,7 @@ fn complaint(rules: Str) -> Text {
 test "a rule is read from the file" {
   entry = `{"name": "mail", "per": "team", "actions": ["send"], "limit": 5, "refills_in": "1m30s"}`
   config = parse(file_of(entry))
-  budget = Budget { limit: 5, refill_period: 90_000 }
+  budget = Budget { limit: 5, refill: :steady(90_000) }
   expect config.rules == [Rule { name: "mail", per: :team, actions: ["send"], budget }]
 }
 
@@ -24,4 +24,13 @@ test "a mistake in a rule is reported, and not skipped" {
   expect complaint(rule.replace("5", "-5")).contains("limit")
   expect complaint(rule.replace("1s", each("0s", "-1s", "1.5ms", "367d", "soon")))
     .starts_with("refills_in of a must be")
+}
+
+test "a budget either refills or resets" {
+  entry = `{"name": "a", "per": "user", "limit": 5, "resets_every": "month"}`
+  expect parse(file_of(entry)).rules[0].budget == Budget { limit: 5, refill: :reset(:month) }
+
+  neither = entry.replace(`, "resets_every": "month"`, "")
+  both = entry.replace("5", `5, "refills_in": "1s"`)
+  expect complaint(each(neither, both)) == "a needs either refills_in or resets_every"
 }

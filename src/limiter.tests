@@ -3,7 +3,7 @@ import ./rule { Scope }
 import ./units { Name, Period, Units }
 
 fn steady(name: Name, per: Scope, limit: Units, refill_period: Period) -> Rule {
-  Rule { name, per, budget: Budget { limit, refill_period } }
+  Rule { name, per, budget: Budget { limit, refill: :steady(refill_period) } }
 }
 
 fn search(user: Name, team: Name, cost: Units) -> Request {
@@ -59,4 +59,15 @@ test "a cost of zero is allowed, and shows what's left" {
   _ = limiter.decide(search("ann", "red", 5), 0)
   expect limiter.decide(search("ann", "red", 0), 0) == :allow("user", 0)
   expect limiter.decide(search("ann", "red", 0), 2000) == :allow("user", 2)
+}
+
+test "steady and scheduled budgets apply together" {
+  hourly = Rule { name: "hourly", per: :team, budget: Budget { limit: 3, refill: :reset(:hour) } }
+  var limiter = Limiter.new([steady("burst", :user, 2, 2000), hourly])
+  request = search("ann", "red", 2)
+  expect limiter.decide(request, 0) == :allow("burst", 0)
+  expect limiter.decide(request, 0) == :refuse("hourly", 1, 3_600_000)
+  expect limiter.decide(search("ann", "red", 1), 3_599_500) == :allow("hourly", 0)
+  expect limiter.decide(request, 3_600_000) == :refuse("burst", 1, 500)
+  expect limiter.decide(request, 3_600_500) == :allow("burst", 0)
 }

@@ -9,7 +9,7 @@ const arguments: [Str] = ["--listen", "127.0.0.1:8090", "--rules", "rules.json"]
 const rules = `
   {"rules": [
     {"name": "user", "per": "user", "actions": ["search"], "limit": 10, "refills_in": "10s"},
-    {"name": "exports", "per": "team", "actions": ["export"], "limit": 7, "refills_in": "7d"}
+    {"name": "exports", "per": "team", "actions": ["export"], "limit": 7, "resets_every": "day"}
   ]}
   `
 
@@ -101,5 +101,15 @@ test "the server doesn't start with a bad or missing file of rules" {
   scenarios.run(main, autostart: false, settings: arguments, files: [(file, "[]")], () => {
     result = scenarios.run_command(arguments.join(" "))
     expect result.exit_code == 2 and result.stderr.contains("rules.json")
+  })
+}
+
+test "a daily budget comes back at midnight in UTC" {
+  with_server(() => {
+    _ = ask("check r1 ann red export 7")
+    (refusal, refused_at) = ask_timed("check r2 bob red export 1")
+    expect (refused_at + advised_wait(refusal)).ms() % 86_400_000 < 10  // The trip takes a few ms.
+    wait(advised_wait(refusal))
+    expect ask("check r3 bob red export 1") == "allow r3 budget=exports left=6 wait_ms=0\n"
   })
 }
