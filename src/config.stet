@@ -6,11 +6,11 @@ import ./rule { Rule, Scope }
 import ./schedule { Schedule }
 import ./units { Name, Period, Units }
 
-pub data Config { rules: List<Rule> }
+pub data Config { rules: List<Rule>, retry_window: Period }
 
 pub data BadConfig { reason: Text }
 
-data ConfigFile is Json { rules: List<RuleEntry> }
+data ConfigFile is Json { rules: List<RuleEntry>, retry_window: Text = "5s" }
 
 // A rule without `actions` covers them all, so an empty list could only be a mistake.
 type Actions = List<Name> where not it.is_empty(), "can't be empty"
@@ -33,7 +33,10 @@ pub fn parse(contents: [u8]) -> Config fails BadConfig {
     }
   }
 
-  Config { rules: file.rules.map(entry => entry.rule()) }
+  Config {
+    rules: file.rules.map(entry => entry.rule()),
+    retry_window: parse_period(file.retry_window, "retry_window"),
+  }
 }
 
 fn RuleEntry.rule(self) -> Rule fails BadConfig {

@@ -34,3 +34,9 @@ test "a budget either refills or resets" {
   both = entry.replace("5", `5, "refills_in": "1s"`)
   expect complaint(each(neither, both)) == "a needs either refills_in or resets_every"
 }
+
+test "the retry window is five seconds unless it's set" {
+  expect parse(`{"rules": []}`).retry_window == 5000
+  expect parse(`{"rules": [], "retry_window": "1m"}`).retry_window == 60_000
+  expect parse(`{"rules": [], "retry_window": "0s"}`) fails BadConfig { .. }
+}

@@ -113,3 +113,15 @@ test "a daily budget comes back at midnight in UTC" {
     expect ask("check r3 bob red export 1") == "allow r3 budget=exports left=6 wait_ms=0\n"
   })
 }
+
+test "copies of a request that arrive together, from different ports, are charged once" {
+  with_server(() => {
+    for i in 0..4 { udp_connect_to("port-{i}", 8090) }
+    replies = simulate(only: [], () => {
+      tasks.map_index(4, i => ask("check r1 ann red export 2", from: "port-{i}"))
+    })
+
+    expect replies.all(reply => reply == "allow r1 budget=exports left=5 wait_ms=0\n")
+    expect ask("check r2 ann red export 0") == "allow r2 budget=exports left=5 wait_ms=0\n"
+  })
+}

@@ -10,7 +10,9 @@ pub type Command = check(Request) | malformed
 // The sender chooses the id, and the reply repeats it.
 pub data Message { id: Name, command: Command }
 
-pub type Problem = bad_request
+pub type Problem =
+  | bad_request
+  | id_in_use  // A different request had this id within the retry window.
 
 // Returns none unless the datagram begins with a command and an id. Those get no reply, so that two
 // servers can't be tricked into answering each other's errors forever.

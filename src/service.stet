@@ -1,18 +1,41 @@
 // All of the server's state, and the reply to each datagram.
 import ./config { Config }
 import ./limiter { Limiter }
-import ./protocol
-import ./units { Instant }
+import ./protocol { Problem }
+import ./recent { Recent }
+import ./units { Instant, Name }
+import ./verdict { Request, Verdict }
 
-pub type Service { limiter: Limiter }
+pub type Service { limiter: Limiter, recent: Recent }
 
-pub fn Service.new(config: Config) -> Service { Service { limiter: Limiter.new(config.rules) } }
+pub fn Service.new(config: Config) -> Service {
+  Service { limiter: Limiter.new(config.rules), recent: Recent.new(config.retry_window) }
+}
 
 // Returns none for a datagram that gets no reply.
 pub fn Service.answer(edit self, datagram: [u8], now: Instant) -> Text? {
   message = try protocol.parse(datagram)
+  @recent.forget_expired(now)
   match message.command {
-    :check(request) => protocol.verdict_reply(message.id, @limiter.decide(request, now))
+    :check(request) => {
+      verdict = @check(message.id, request, now) catch problem {
+        return protocol.error_reply(message.id, problem)
+      }
+
+      protocol.verdict_reply(message.id, verdict)
+    }
     :malformed => protocol.error_reply(message.id, :bad_request)
   }
+}
+
+// A retransmission is known by its id and not by its sender, whose port may have changed.
+fn Service.check(edit self, id: Name, request: Request, now: Instant) -> Verdict fails Problem {
+  if @recent.find(id, now) is some(answered) {
+    if answered.request != request { fail :id_in_use }
+    return answered.verdict
+  }
+
+  verdict = @limiter.decide(request, now)
+  @recent.remember(id, request, verdict, now)
+  verdict
 }

@@ -1,0 +1,42 @@
+// The verdicts of the last retry window, by request id.
+import ./units { Instant, Name, Period }
+import ./verdict { Request, Verdict }
+
+// The most that one call of `forget_expired` removes. It's more than a request adds, and few enough
+// that the first request after a busy spell isn't held up.
+const forget_batch = 16
+
+// `keep_until` is the last millisecond of the retry window.
+pub data Answered { request: Request, verdict: Verdict, keep_until: Int }
+
+data Expiry { id: Name, keep_until: Int }
+
+pub type Recent {
+  pub readonly window: Period,
+  answers: Map<Text, Answered> = Map(),
+  expiries: Deque<Expiry> = Deque(),  // Oldest first.
+}
+
+pub fn Recent.new(window: Period) -> Recent { Recent { window } }
+
+pub fn Recent.find(self, id: Str, now: Instant) -> read Answered? {
+  answered = try @answers.get(id)
+  if now <= answered.keep_until { answered } else { none }
+}
+
+pub fn Recent.remember(edit self, id: Name, request: Request, verdict: Verdict, now: Instant) {
+  keep_until = now + @window
+  @answers[id] = Answered { request, verdict, keep_until }
+  @expiries.push_back(Expiry { id, keep_until })
+}
+
+pub fn Recent.forget_expired(edit self, now: Instant) {
+  for _ in 0..forget_batch {
+    oldest = @expiries.first() else return
+    if now <= oldest.keep_until { return }
+
+    // The id may have been used again since, for a verdict that has to stay.
+    if @find(oldest.id, now) is none { @answers.swap_remove(oldest.id) }
+    @expiries.pop_front()
+  }
+}

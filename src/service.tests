@@ -1,0 +1,42 @@
+fn service_with(file: Str) -> Service { Service.new(config.parse(file)) }
+
+const hourly = `
+  {
+    "retry_window": "2s",
+    "rules": [{"name": "hourly", "per": "user", "limit": 3, "resets_every": "hour"}]
+  }
+  `
+
+fn Service.ask(edit self, text: Str, at: Instant) -> Text {
+  reply = @answer(text, at) else panic("no reply")
+  reply.trim()
+}
+
+test "a retransmission gets the original verdict for free, until the window ends" {
+  var service = service_with(hourly)
+  original = "allow r1 budget=hourly left=2 wait_ms=0"
+  expect service.ask("check r1 ann red search 1", 0) == original
+  expect service.ask("check r1 ann red search 1", 1) == original
+  expect service.ask("check r2 ann red search 1", 2) == "allow r2 budget=hourly left=1 wait_ms=0"
+  expect service.ask("check r1 ann red search 1", 2000) == original
+  expect service.ask("check r1 ann red search 1", 2001) == "allow r1 budget=hourly left=0 wait_ms=0"
+}
+
+test "a retransmitted refusal stands, even once the budget has room" {
+  var service = service_with(hourly)
+  _ = service.ask("check r1 ann red search 3", 0)
+  refusal = "refuse r2 budget=hourly left=0 wait_ms=500"
+  expect service.ask("check r2 ann red search 3", 3_599_500) == refusal
+  expect service.ask("check r2 ann red search 3", 3_600_000) == refusal
+  expect service.ask("check r3 ann red search 3", 3_600_000).starts_with("allow")
+}
+
+test "a different request can't borrow an id's verdict" {
+  var service = service_with(hourly)
+  original = service.ask("check r1 ann red search 1", 0)
+  before = service
+  other = each("bob red search 1", "ann blue search 1", "ann red send 1", "ann red search 2")
+  expect service.ask("check r1 {other}", 1) == "error r1 id_in_use"
+  expect service.limiter == before.limiter
+  expect service.ask("check r1 ann red search 1", 2) == original
+}
