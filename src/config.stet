@@ -22,6 +22,7 @@ data RuleEntry is Json {
   limit: Units,
   refills_in: Text?,
   resets_every: Schedule?,
+  trial: Bool = false,
 }
 
 pub fn parse(contents: [u8]) -> Config fails BadConfig {
@@ -41,7 +42,7 @@ pub fn parse(contents: [u8]) -> Config fails BadConfig {
 
 fn RuleEntry.rule(self) -> Rule fails BadConfig {
   budget = Budget { limit: @limit, refill: @refill() }
-  Rule { name: @name, per: @per, actions: @actions, budget }
+  Rule { name: @name, per: @per, actions: @actions, budget, is_trial: @trial }
 }
 
 fn RuleEntry.refill(self) -> Refill fails BadConfig {

@@ -4,7 +4,18 @@ import ./rule { Rule }
 import ./units { Instant }
 import ./verdict { Request, Verdict }
 
-pub type Ledger { pub readonly rule: Rule, meters: Map<Text, Meter> = Map() }
+// Numbers of requests since the server started.
+pub data Counts {
+  checked: Int = 0,           // The rule applied.
+  over: Int = 0,              // The rule had no room, so it refused or would have.
+  over_but_allowed: Int = 0,  // Of those, the ones that enforcing a trial rule would have stopped.
+}
+
+pub type Ledger {
+  pub readonly rule: Rule,
+  pub readonly counts: Counts = Counts {},
+  meters: Map<Text, Meter> = Map(),
+}
 
 pub fn Ledger.new(take rule: Rule) -> Ledger { Ledger { rule } }
 
@@ -20,8 +31,17 @@ pub fn Ledger.verdict(self, request: Request, now: Instant) -> Verdict {
   :refuse(@rule.name, left, @rule.budget.wait_ms(meter, request.cost, now))
 }
 
-pub fn Ledger.charge(edit self, request: Request, now: Instant) {
+// Counts a request that has been decided. It's charged if it was allowed and fits this rule, so a
+// trial rule's budgets hold what they would if it were enforced.
+pub fn Ledger.record(edit self, request: Request, now: Instant, was_allowed: Bool) {
   if not @rule.applies_to(request) { return }
+  @counts.checked += 1
   owner = @rule.owner(request)
-  @meters[owner] = @rule.budget.spend(@meter(owner), request.cost, now)
+  meter = @meter(owner)
+  if request.cost > @rule.budget.left(meter, now) {
+    @counts.over += 1
+    if was_allowed { @counts.over_but_allowed += 1 }
+  } else if was_allowed {
+    @meters[owner] = @rule.budget.spend(meter, request.cost, now)
+  }
 }

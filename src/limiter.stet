@@ -1,5 +1,5 @@
 // Decides a request by all of the rules at once.
-import ./ledger { Ledger }
+import ./ledger { Counts, Ledger }
 import ./rule { Rule }
 import ./units { Instant }
 import ./verdict { Request, Verdict }
@@ -10,10 +10,11 @@ pub fn Limiter.new(rules: [Rule]) -> Limiter {
   Limiter { ledgers: rules.map(rule => Ledger.new(rule)) }
 }
 
-// Returns the tightest of the rules' verdicts. In a tie, that's the earlier rule's.
+// Returns the tightest of the enforced rules' verdicts. In a tie, that's the earlier rule's.
 fn Limiter.verdict(self, request: Request, now: Instant) -> Verdict {
   var tightest = Verdict.unlimited
   for ledger in @ledgers {
+    if ledger.rule.is_trial { continue }
     verdict = ledger.verdict(request, now)
     if verdict.is_tighter_than(tightest) { tightest = verdict }
   }
@@ -24,9 +25,11 @@ fn Limiter.verdict(self, request: Request, now: Instant) -> Verdict {
 // Judges a request, and charges it if it's allowed.
 pub fn Limiter.decide(edit self, request: Request, now: Instant) -> Verdict {
   verdict = @verdict(request, now)
-  if verdict.is_allowed() {
-    for edit ledger in @ledgers { ledger.charge(request, now) }
-  }
+  for edit ledger in @ledgers { ledger.record(request, now, verdict.is_allowed()) }
 
   verdict
+}
+
+pub fn Limiter.counts(self, rule_name: Str) -> Counts? {
+  @ledgers.first_where(ledger => ledger.rule.name == rule_name)?.counts
 }

@@ -31,10 +31,11 @@ test "users share their team's budget, and teams share the global one" {
 test "a request that one budget refuses is charged to none" {
   var limiter = three_scopes()
   _ = limiter.decide(search("ann", "red", 5), 0)
-  before = limiter
   expect limiter.decide(search("bob", "red", 4), 0) == :refuse("team", 3, 1000)
   expect limiter.decide(search("bob", "red", 6), 0) == :refuse_forever("user", 5)
-  expect limiter == before
+  expect limiter.decide(search("cat", "blue", 0), 0) == :allow("user", 5)
+  expect limiter.decide(search("bob", "red", 0), 0) == :allow("team", 3)
+  expect limiter.decide(search("bob", "blue", 5), 0) == :allow("user", 0)
 }
 
 test "the advised wait is the longest of any budget's" {
@@ -70,4 +71,26 @@ test "steady and scheduled budgets apply together" {
   expect limiter.decide(search("ann", "red", 1), 3_599_500) == :allow("hourly", 0)
   expect limiter.decide(request, 3_600_000) == :refuse("burst", 1, 500)
   expect limiter.decide(request, 3_600_500) == :allow("burst", 0)
+}
+
+fn with_trial() -> Limiter {
+  trial = Rule { ..steady("trial", :user, 3, 3000), is_trial: true }
+  Limiter.new([trial, steady("team", :team, 10, 10_000)])
+}
+
+test "a trial rule counts what it would refuse, and is never named in a verdict" {
+  var limiter = with_trial()
+  expect limiter.decide(search("ann", "red", 2), 0) == :allow("team", 8)
+  expect limiter.decide(search("ann", "red", 2), 0) == :allow("team", 6)
+  expect limiter.decide(search("ann", "red", 7), 0) == :refuse("team", 6, 1000)
+  expect limiter.counts("trial") == Counts { checked: 3, over: 2, over_but_allowed: 1 }
+  expect limiter.counts("team") == Counts { checked: 3, over: 1 }
+}
+
+test "a trial budget isn't charged for what it would refuse, or what another rule does" {
+  var limiter = with_trial()
+  _ = limiter.decide(search("ann", "red", 10), 0)
+  expect not limiter.decide(search("ann", "red", 3), 0).is_allowed()
+  _ = limiter.decide(search("ann", "blue", 3), 0)
+  expect limiter.counts("trial") == Counts { checked: 3, over: 1, over_but_allowed: 1 }
 }

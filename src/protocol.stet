@@ -1,11 +1,12 @@
 // The text of the datagrams, which README.md describes.
+import ./ledger { Counts }
 import ./units { Name, Units }
 import ./verdict { Request, Verdict }
 
 // A valid request is well under this, and a longer datagram is dropped.
 pub const max_datagram_size = 2048
 
-pub type Command = check(Request) | malformed
+pub type Command = check(Request) | stats(rule: Name) | malformed
 
 // The sender chooses the id, and the reply repeats it.
 pub data Message { id: Name, command: Command }
@@ -13,13 +14,20 @@ pub data Message { id: Name, command: Command }
 pub type Problem =
   | bad_request
   | id_in_use  // A different request had this id within the retry window.
+  | unknown_rule
 
 // Returns none unless the datagram begins with a command and an id. Those get no reply, so that two
 // servers can't be tricked into answering each other's errors forever.
 pub fn parse(datagram: [u8]) -> Message? {
   words = datagram.words().list()
-  if words.size < 2 or words[0] != "check" { return none }
-  Message { id: try parse_name(words[1]), command: parse_check(words[2..]) else :malformed }
+  if words.size < 2 { return none }
+  command = match try words[0].utf8() {
+    "check" => parse_check(words[2..])
+    "stats" => parse_stats(words[2..])
+    else => return none
+  }
+
+  Message { id: try parse_name(words[1]), command: command else :malformed }
 }
 
 fn parse_check(arguments: [[u8]]) -> Command? {
@@ -32,6 +40,11 @@ fn parse_check(arguments: [[u8]]) -> Command? {
   })
 }
 
+fn parse_stats(arguments: [[u8]]) -> Command? {
+  [rule] = arguments else return none
+  :stats(try parse_name(rule))
+}
+
 fn parse_name(word: [u8]) -> Name? { Name.of(try word.utf8()) }
 
 pub fn verdict_reply(id: Name, verdict: Verdict) -> Text {
@@ -41,6 +54,11 @@ pub fn verdict_reply(id: Name, verdict: Verdict) -> Text {
     :refuse(budget, left, wait_ms) => "refuse {id} budget={budget} left={left} wait_ms={wait_ms}\n"
     :refuse_forever(budget, left) => "refuse {id} budget={budget} left={left} wait_ms=never\n"
   }
+}
+
+pub fn counts_reply(id: Name, counts: Counts) -> Text {
+  Counts { checked, over, over_but_allowed } = counts
+  "counts {id} checked={checked} over={over} over_but_allowed={over_but_allowed}\n"
 }
 
 pub fn error_reply(id: Name, problem: Problem) -> Text { "error {id} {problem.name}\n" }

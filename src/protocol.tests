@@ -29,5 +29,11 @@ test "a datagram without a command and an id is ignored" {
 
 test "no reply can be taken for a request" (id: Name, verdict: Verdict, problem: Problem) {
   expect parse(verdict_reply(id, verdict)) is none
+  expect parse(counts_reply(id, Counts {})) is none
   expect parse(error_reply(id, problem)) is none
+}
+
+test "stats takes one rule's name" {
+  expect parse("stats s1 daily") == Message { id: "s1", command: :stats("daily") }
+  expect parse(each("stats s1", "stats s1 a b")) == Message { id: "s1", command: :malformed }
 }

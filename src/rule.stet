@@ -11,6 +11,7 @@ pub data Rule {
   per: Scope,
   budget: Budget,
   actions: List<Name>? = none,  // With none, the rule covers every action.
+  is_trial: Bool = false,  // A trial rule keeps budgets and counts, but has no say in a verdict.
 }
 
 pub fn Rule.applies_to(self, request: Request) -> Bool {

@@ -24,6 +24,10 @@ pub fn Service.answer(edit self, datagram: [u8], now: Instant) -> Text? {
 
       protocol.verdict_reply(message.id, verdict)
     }
+    :stats(rule) => {
+      counts = @limiter.counts(rule) else return protocol.error_reply(message.id, :unknown_rule)
+      protocol.counts_reply(message.id, counts)
+    }
     :malformed => protocol.error_reply(message.id, :bad_request)
   }
 }

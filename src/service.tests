@@ -40,3 +40,13 @@ test "a different request can't borrow an id's verdict" {
   expect service.limiter == before.limiter
   expect service.ask("check r1 ann red search 1", 2) == original
 }
+
+test "stats reports a trial rule's counts, which leave out retransmissions" {
+  var service = service_with(hourly.replace(`"limit"`, `"trial": true, "limit"`))
+  for id in ["r1", "r2", "r2"] {
+    expect service.ask("check {id} ann red search 2", 0) == "allow {id} budget=- left=- wait_ms=0"
+  }
+
+  expect service.ask("stats s1 hourly", 0) == "counts s1 checked=2 over=1 over_but_allowed=1"
+  expect service.ask("stats s2 daily", 0) == "error s2 unknown_rule"
+}
