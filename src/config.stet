@@ -4,13 +4,17 @@ import time
 import ./budget { Budget, Refill }
 import ./rule { Rule, Scope }
 import ./schedule { Schedule }
-import ./units { Name, Period, Units }
+import ./units { Capacity, Name, Period, Units, default_capacity }
 
-pub data Config { rules: List<Rule>, retry_window: Period }
+pub data Config { rules: List<Rule>, retry_window: Period, max_remembered: Capacity }
 
 pub data BadConfig { reason: Text }
 
-data ConfigFile is Json { rules: List<RuleEntry>, retry_window: Text = "5s" }
+data ConfigFile is Json {
+  rules: List<RuleEntry>,
+  retry_window: Text = "5s",
+  max_remembered: Capacity = default_capacity,
+}
 
 // A rule without `actions` covers them all, so an empty list could only be a mistake.
 type Actions = List<Name> where not it.is_empty(), "can't be empty"
@@ -23,6 +27,7 @@ data RuleEntry is Json {
   refills_in: Text?,
   resets_every: Schedule?,
   trial: Bool = false,
+  max_owners: Capacity = default_capacity,
 }
 
 pub fn parse(contents: [u8]) -> Config fails BadConfig {
@@ -37,12 +42,20 @@ pub fn parse(contents: [u8]) -> Config fails BadConfig {
   Config {
     rules: file.rules.map(entry => entry.rule()),
     retry_window: parse_period(file.retry_window, "retry_window"),
+    max_remembered: file.max_remembered,
   }
 }
 
 fn RuleEntry.rule(self) -> Rule fails BadConfig {
   budget = Budget { limit: @limit, refill: @refill() }
-  Rule { name: @name, per: @per, actions: @actions, budget, is_trial: @trial }
+  Rule {
+    name: @name,
+    per: @per,
+    actions: @actions,
+    budget,
+    is_trial: @trial,
+    max_owners: @max_owners,
+  }
 }
 
 fn RuleEntry.refill(self) -> Refill fails BadConfig {

@@ -14,6 +14,7 @@ pub data Message { id: Name, command: Command }
 pub type Problem =
   | bad_request
   | id_in_use  // A different request had this id within the retry window.
+  | busy       // There's no room to record the verdict, so none was given and nothing was charged.
   | unknown_rule
 
 // Returns none unless the datagram begins with a command and an id. Those get no reply, so that two
@@ -57,8 +58,9 @@ pub fn verdict_reply(id: Name, verdict: Verdict) -> Text {
 }
 
 pub fn counts_reply(id: Name, counts: Counts) -> Text {
-  Counts { checked, over, over_but_allowed } = counts
-  "counts {id} checked={checked} over={over} over_but_allowed={over_but_allowed}\n"
+  Counts { checked, over, over_but_allowed, untracked } = counts
+  "counts {id} checked={checked} over={over} over_but_allowed={over_but_allowed} "
+    + "untracked={untracked}\n"
 }
 
 pub fn error_reply(id: Name, problem: Problem) -> Text { "error {id} {problem.name}\n" }

@@ -1,5 +1,5 @@
 // The verdicts of the last retry window, by request id.
-import ./units { Instant, Name, Period }
+import ./units { Capacity, Instant, Name, Period }
 import ./verdict { Request, Verdict }
 
 // The most that one call of `forget_expired` removes. It's more than a request adds, and few enough
@@ -13,11 +13,14 @@ data Expiry { id: Name, keep_until: Int }
 
 pub type Recent {
   pub readonly window: Period,
+  capacity: Capacity,
   answers: Map<Text, Answered> = Map(),
   expiries: Deque<Expiry> = Deque(),  // Oldest first.
 }
 
-pub fn Recent.new(window: Period) -> Recent { Recent { window } }
+pub fn Recent.new(window: Period, capacity: Capacity) -> Recent { Recent { window, capacity } }
+
+pub fn Recent.has_room(self) -> Bool { @expiries.size < @capacity }
 
 pub fn Recent.find(self, id: Str, now: Instant) -> read Answered? {
   answered = try @answers.get(id)
@@ -25,6 +28,8 @@ pub fn Recent.find(self, id: Str, now: Instant) -> read Answered? {
 }
 
 pub fn Recent.remember(edit self, id: Name, request: Request, verdict: Verdict, now: Instant) {
+  require @has_room()
+
   keep_until = now + @window
   @answers[id] = Answered { request, verdict, keep_until }
   @expiries.push_back(Expiry { id, keep_until })

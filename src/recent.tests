@@ -1,7 +1,7 @@
 const request = Request { user: "ann", team: "red", action: "search", cost: 1 }
 
 test "a verdict is found until the end of its window, and then its memory is freed" {
-  var recent = Recent.new(100)
+  var recent = Recent.new(100, 10)
   recent.remember("r1", request, :unlimited, 1000)
   recent.forget_expired(1100)
   expect recent.find("r1", 1100)?.verdict == Verdict.unlimited
@@ -13,7 +13,7 @@ test "a verdict is found until the end of its window, and then its memory is fre
 }
 
 test "an id that's used again isn't forgotten along with its first use" {
-  var recent = Recent.new(100)
+  var recent = Recent.new(100, 10)
   recent.remember("r1", request, :unlimited, 0)
   recent.remember("r1", request, :allow("user", 1), 200)
   recent.forget_expired(200)

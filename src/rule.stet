@@ -1,6 +1,6 @@
 // One of the operator's rules: a budget, whose it is, and which actions it covers.
 import ./budget { Budget }
-import ./units { Name }
+import ./units { Capacity, Name, default_capacity }
 import ./verdict { Request }
 
 // Each user or each team has a budget of its own, or everyone shares one.
@@ -12,6 +12,7 @@ pub data Rule {
   budget: Budget,
   actions: List<Name>? = none,  // With none, the rule covers every action.
   is_trial: Bool = false,  // A trial rule keeps budgets and counts, but has no say in a verdict.
+  max_owners: Capacity = default_capacity,  // How many may have a partly spent budget at once.
 }
 
 pub fn Rule.applies_to(self, request: Request) -> Bool {

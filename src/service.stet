@@ -9,13 +9,17 @@ import ./verdict { Request, Verdict }
 pub type Service { limiter: Limiter, recent: Recent }
 
 pub fn Service.new(config: Config) -> Service {
-  Service { limiter: Limiter.new(config.rules), recent: Recent.new(config.retry_window) }
+  Service {
+    limiter: Limiter.new(config.rules),
+    recent: Recent.new(config.retry_window, config.max_remembered),
+  }
 }
 
 // Returns none for a datagram that gets no reply.
 pub fn Service.answer(edit self, datagram: [u8], now: Instant) -> Text? {
   message = try protocol.parse(datagram)
   @recent.forget_expired(now)
+  @limiter.forget_full_meters(now)
   match message.command {
     :check(request) => {
       verdict = @check(message.id, request, now) catch problem {
@@ -39,7 +43,9 @@ fn Service.check(edit self, id: Name, request: Request, now: Instant) -> Verdict
     return answered.verdict
   }
 
-  verdict = @limiter.decide(request, now)
+  // Making room by forgetting a verdict early would charge its retransmission again.
+  if not @recent.has_room() { fail :busy }
+  verdict = @limiter.decide(request, now) catch _ { fail Problem.busy }
   @recent.remember(id, request, verdict, now)
   verdict
 }

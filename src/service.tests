@@ -34,10 +34,11 @@ test "a retransmitted refusal stands, even once the budget has room" {
 test "a different request can't borrow an id's verdict" {
   var service = service_with(hourly)
   original = service.ask("check r1 ann red search 1", 0)
-  before = service
   other = each("bob red search 1", "ann blue search 1", "ann red send 1", "ann red search 2")
   expect service.ask("check r1 {other}", 1) == "error r1 id_in_use"
-  expect service.limiter == before.limiter
+  expect service.ask("stats s1 hourly", 1).contains("checked=1 ")
+  expect service.ask("check r2 ann red search 0", 1).contains("left=2 ")
+  expect service.ask("check r3 bob red search 0", 1).contains("left=3 ")
   expect service.ask("check r1 ann red search 1", 2) == original
 }
 
@@ -47,6 +48,33 @@ test "stats reports a trial rule's counts, which leave out retransmissions" {
     expect service.ask("check {id} ann red search 2", 0) == "allow {id} budget=- left=- wait_ms=0"
   }
 
-  expect service.ask("stats s1 hourly", 0) == "counts s1 checked=2 over=1 over_but_allowed=1"
+  expect service.ask("stats s1 hourly", 0)
+    == "counts s1 checked=2 over=1 over_but_allowed=1 untracked=0"
   expect service.ask("stats s2 daily", 0) == "error s2 unknown_rule"
+}
+
+test "with no room for another verdict, new requests wait and retransmissions don't" {
+  var service = service_with(hourly.replace(`"rules"`, `"max_remembered": 1, "rules"`))
+  original = service.ask("check r1 ann red search 1", 0)
+  expect service.ask("check r2 ann red search 1", 2000) == "error r2 busy"
+  expect service.ask("check r1 ann red search 1", 2000) == original
+  expect service.ask("check r2 ann red search 1", 2001) == "allow r2 budget=hourly left=1 wait_ms=0"
+}
+
+const one_owner = `"max_owners": 1, "limit"`
+
+test "with no room for another owner, a newcomer waits until a budget is full again" {
+  var service = service_with(hourly.replace(`"limit"`, one_owner))
+  _ = service.ask("check r1 ann red search 1", 0)
+  expect service.ask("check r2 bob red search 1", 0) == "error r2 busy"
+  expect service.ask("check r3 bob red search 0", 0) == "allow r3 budget=hourly left=3 wait_ms=0"
+  expect service.ask("check r4 ann red search 1", 0) == "allow r4 budget=hourly left=1 wait_ms=0"
+  expect service.ask("check r2 bob red search 1", 3_600_000).starts_with("allow")
+}
+
+test "a trial rule with no room for another owner still blocks nobody" {
+  var service = service_with(hourly.replace(`"limit"`, `"trial": true, ` + one_owner))
+  _ = service.ask("check r1 ann red search 1", 0)
+  expect service.ask("check r2 bob red search 1", 0).starts_with("allow")
+  expect service.ask("stats s1 hourly", 0).ends_with("untracked=1")
 }

@@ -12,6 +12,11 @@ pub type Instant = Int where 0 <= it < 253_402_300_800_000
 // A length of time in milliseconds.
 pub type Period = Int where 1 <= it <= 366 * day_ms
 
+// How many entries a table may hold.
+pub type Capacity = Int where 1 <= it
+
+pub const default_capacity = 1_000_000
+
 // Names a user, a team, an action, a rule or a request.
 pub type Name = Text where is_name(it), "must be 1 to 255 bytes, with no space or control character"
 
