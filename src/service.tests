@@ -78,3 +78,9 @@ test "a trial rule with no room for another owner still blocks nobody" {
   expect service.ask("check r2 bob red search 1", 0).starts_with("allow")
   expect service.ask("stats s1 hourly", 0).ends_with("untracked=1")
 }
+
+test "no datagram stops the server" (command: Bool, rest: List<u8>, now: Instant) {
+  var service = service_with(hourly)
+  _ = service.answer(concat([if command { "check r1 " } else { "" }, rest]), now)
+  expect service.ask("check fresh nobody-else red search 1", now).starts_with("allow")
+}
