@@ -1,0 +1,100 @@
+#!/usr/bin/env python3
+"""Runs the built server on real sockets and the real clock, up to its default sizes."""
+import contextlib
+import json
+import os
+import random
+import socket
+import subprocess
+import time
+from concurrent.futures import ThreadPoolExecutor
+
+PORT = int(os.environ["PORT"])
+DEFAULT_CAPACITY = 1_000_000
+
+
+@contextlib.contextmanager
+def server(**config):
+    with open("rules.json", "w") as file:
+        json.dump(config, file)
+    command = [os.environ["PROGRAM"], "--listen", f"127.0.0.1:{PORT}", "--rules", "rules.json"]
+    with subprocess.Popen(command, stdout=subprocess.PIPE, text=True) as process:
+        try:
+            assert process.stdout.readline() == f"listening on 127.0.0.1:{PORT}\n"
+            yield process
+            process.terminate()
+            assert process.wait(30) == 0
+        finally:
+            process.kill()
+
+
+def connect():
+    client = socket.socket(socket.AF_INET, socket.SOCK_DGRAM)
+    client.connect(("127.0.0.1", PORT))
+    client.settimeout(30)
+    return client
+
+
+def ask_all(client, requests):
+    """Returns the replies. Send few enough that the sockets' buffers drop none."""
+    for request in requests:
+        client.send(request.encode())
+    return [client.recv(2048).decode().strip() for _ in requests]
+
+
+def ask(client, request):
+    return ask_all(client, [request])[0]
+
+
+def steady(name, per, limit, refills_in="366d"):
+    return {"name": name, "per": per, "limit": limit, "refills_in": refills_in}
+
+
+def twenty_servers_that_send_everything_twice_share_one_budget():
+    def application_server(number):
+        allowed = 0
+        with connect() as client:
+            for i in range(200):
+                first, second = ask_all(client, [f"check {number}-{i} u{i} red search 1"] * 2)
+                assert first == second, (first, second)
+                allowed += first.startswith("allow")
+        return allowed
+
+    with server(retry_window="1h", rules=[steady("all", "global", 1500)]):
+        with ThreadPoolExecutor(20) as pool:
+            assert sum(pool.map(application_server, range(20))) == 1500
+
+
+def the_advised_wait_is_enough():
+    with server(rules=[steady("user", "user", 7, "50ms")]), connect() as client:
+        for i in range(40):
+            reply = ask(client, f"check a{i} ann red search 5")
+            if reply.startswith("refuse"):
+                time.sleep(int(reply.rpartition("=")[2]) / 1000)
+                assert ask(client, f"check b{i} ann red search 5").startswith("allow")
+
+
+def the_largest_request_is_answered_after_noise():
+    name, most = "n" * 255, 10**12
+    with server(rules=[steady(name, "user", most)]), connect() as client:
+        noise = random.Random(1)
+        for size in [0, 1, 2048, 2049, 65_507]:
+            client.send(noise.randbytes(size))
+        reply = ask(client, f"check {name} {name} {name} {name} {most}\r\n")
+        assert reply == f"allow {name} budget={name} left=0 wait_ms=0", reply
+
+
+def full_tables_forget_nothing():
+    with server(retry_window="1h", rules=[steady("user", "user", 2)]), connect() as client:
+        for start in range(0, DEFAULT_CAPACITY, 50):
+            batch = [f"check r{i} u{i} red search 1" for i in range(start, start + 50)]
+            assert all(reply.startswith("allow") for reply in ask_all(client, batch))
+        assert ask(client, "check extra u0 red search 1") == "error extra busy"
+        assert ask(client, "check r0 u0 red search 1") == "allow r0 budget=user left=1 wait_ms=0"
+        assert f"checked={DEFAULT_CAPACITY} " in ask(client, "stats s user")
+
+
+twenty_servers_that_send_everything_twice_share_one_budget()
+the_advised_wait_is_enough()
+the_largest_request_is_answered_after_noise()
+full_tables_forget_nothing()
