@@ -2,6 +2,8 @@
 //
 // A budget is counted in credit, of which `credit_per_unit` makes one unit. A steady budget earns a
 // whole amount of credit each millisecond, so rounding never gains or loses anything.
+part overspending
+
 import ./schedule { Schedule }
 import ./units { Instant, Period, Units, day_ms, max_units }
 
@@ -39,12 +41,16 @@ fn Budget.credit_at(self, meter: Meter, now: Instant) -> Credit {
 
 // How many whole units can be spent at `now`.
 pub fn Budget.left(self, meter: Meter, now: Instant) -> Units {
+  claim result <= @limit
+
   Int(@credit_at(meter, now) / @credit_per_unit())
 }
 
 // Returns the meter after `cost` has been spent.
 pub fn Budget.spend(self, meter: Meter, cost: Units, now: Instant) -> Meter {
   require cost <= @left(meter, now)
+
+  claim @left(result, now) == @left(meter, now) - cost
 
   Meter { credit: @credit_at(meter, now) - @credit_for(cost), since: max(meter.since, now) }
 }
@@ -53,6 +59,12 @@ pub fn Budget.spend(self, meter: Meter, cost: Units, now: Instant) -> Meter {
 pub fn Budget.wait_ms(self, meter: Meter, cost: Units, now: Instant) -> Int {
   require @left(meter, now) < cost <= @limit
 
+  // The wait is enough, and no shorter one is.
+  claim result > 0
+  claim every later: Instant {
+    if later >= now { (cost <= @left(meter, later)) == (later >= now + result) }
+  }
+
   match @refill {
     :steady(_) => {
       missing = @credit_for(cost) - meter.credit
@@ -60,4 +72,14 @@ pub fn Budget.wait_ms(self, meter: Meter, cost: Units, now: Instant) -> Int {
     }
     :reset(schedule) => schedule.next_reset(meter.since) - now
   }
+}
+
+pub proof fn waiting_never_hurts(budget: Budget, meter: Meter, now: Instant, later: Instant) {
+  require now <= later
+
+  claim budget.left(meter, now) <= budget.left(meter, later)
+}
+
+pub proof fn a_full_meter_stays_full(budget: Budget, now: Instant) {
+  claim budget.left(budget.full_meter(), now) == budget.limit
 }

@@ -1,6 +1,8 @@
 // verdicts --listen HOST:PORT --rules FILE
 //
 // A UDP server that decides whether a request fits its budgets. README.md has the protocol.
+must only panic explicitly
+
 import cli
 import io
 import net

@@ -1,6 +1,6 @@
 // When a scheduled budget resets.
 import time
-import ./units { Instant, day_ms }
+import ./units { Instant, Period, day_ms }
 
 // Each begins at its start in UTC, and a week begins on Monday.
 pub type Schedule = minute | hour | day | week | month
@@ -9,17 +9,22 @@ const first_monday = 4 * day_ms  // January 5, 1970
 
 // Returns the first reset after `at`, in milliseconds since the start of 1970.
 pub fn Schedule.next_reset(self, at: Instant) -> Int {
+  claim at < result <= at + 31 * day_ms
+
   match self {
-    :minute => next_multiple(at, 60_000)
-    :hour => next_multiple(at, 3_600_000)
-    :day => next_multiple(at, day_ms)
-    :week => first_monday + next_multiple(at - first_monday, 7 * day_ms)
+    :minute => next_step(at, 60_000)
+    :hour => next_step(at, 3_600_000)
+    :day => next_step(at, day_ms)
+    :week => next_step(at, 7 * day_ms, first_monday)
     :month => {
       today = time.Date.from_day_number(at / day_ms)
       days_after_today = time.days_in_month(today.year, today.month) - today.day
-      next_multiple(at, day_ms) + days_after_today * day_ms
+      next_step(at, day_ms) + days_after_today * day_ms
     }
   }
 }
 
-fn next_multiple(at: Int, step: Int) -> Int { (at.floor_div(step) + 1) * step }
+// Returns the first time after `at` that's a whole number of steps from `origin`.
+fn next_step(at: Instant, step: Period, origin: Instant = 0) -> Int {
+  at + step - (at - origin).floor_mod(step)
+}

@@ -1,0 +1,62 @@
+// Proves that no series of requests, however it's timed, gets more than a budget allows.
+part of budget
+
+// A request that comes `delay` milliseconds after the one before.
+pub data Attempt { cost: Units, delay: Size }
+
+spec fn time_taken(attempts: [Attempt]) -> Int {
+  claim result >= 0
+
+  if attempts.size == 0 { 0 } else { attempts[0].delay + time_taken(attempts[1..]) }
+}
+
+// The total that's spent if every attempt that fits is allowed.
+spec fn Budget.granted(self, meter: Meter, start: Instant, attempts: [Attempt]) -> Int {
+  Attempt { cost, delay } = attempts.first() else return 0
+  now = Instant.of(start + delay) else return 0
+  if cost > @left(meter, now) { return @granted(meter, now, attempts[1..]) }
+  cost + @granted(@spend(meter, cost, now), now, attempts[1..])
+}
+
+// In any stretch of time, a steady budget grants at most its limit and what that stretch earns.
+pub proof fn steady_budget_holds(
+  budget: Budget,
+  period: Period,
+  meter: Meter,
+  start: Instant,
+  attempts: [Attempt],
+) {
+  require budget.refill == :steady(period)
+
+  spec spent = budget.granted(meter, start, attempts)
+  claim spent * period <= budget.credit_at(meter, start) + budget.limit * time_taken(attempts)
+  claim spent * period <= budget.limit * (period + time_taken(attempts))
+
+  if attempts.first() is some(attempt) and Instant.of(start + attempt.delay) is some(now) {
+    fits = attempt.cost <= budget.left(meter, now)
+    next = if fits { budget.spend(meter, attempt.cost, now) } else { meter }
+    steady_budget_holds(budget, period, next, now, attempts[1..])
+  }
+}
+
+// In any stretch of time that has no reset, a scheduled budget grants at most its limit.
+pub proof fn scheduled_budget_holds(
+  budget: Budget,
+  schedule: Schedule,
+  meter: Meter,
+  start: Instant,
+  attempts: [Attempt],
+) {
+  require budget.refill == :reset(schedule)
+  require every at: Instant {
+    not (start < schedule.next_reset(at) <= start + time_taken(attempts))
+  }
+
+  claim budget.granted(meter, start, attempts) <= budget.left(meter, start) <= budget.limit
+
+  if attempts.first() is some(attempt) and Instant.of(start + attempt.delay) is some(now) {
+    fits = attempt.cost <= budget.left(meter, now)
+    next = if fits { budget.spend(meter, attempt.cost, now) } else { meter }
+    scheduled_budget_holds(budget, schedule, next, now, attempts[1..])
+  }
+}
