@@ -21,13 +21,42 @@ pub type Ledger {
   meters: Map<Text, Meter> = Map(),  // An owner who isn't here has a full budget.
   sweep_position: Size = 0,
 }
+  claim @meters.size <= @rule.max_owners
 
 pub fn Ledger.new(take rule: Rule) -> Ledger { Ledger { rule } }
 
 fn Ledger.meter(self, owner: Str) -> Meter { @meters.get(owner) else @rule.budget.full_meter() }
 
+// How many units `owner` could spend at that time, if nothing is charged before then.
+pub spec fn Ledger.left(self, owner: Str, at: Instant) -> Int {
+  @rule.budget.left(@meter(owner), at)
+}
+
+pub spec fn Ledger.has_room_for(self, request: Request, at: Instant) -> Bool {
+  not @rule.applies_to(request) or request.cost <= @left(@rule.owner(request), at)
+}
+
+// Whether this is `before` with the request's cost taken from its owner, and from nobody else.
+pub spec fn Ledger.is_charged(self, before: Ledger, request: Request, now: Instant) -> Bool {
+  owner = before.rule.owner(request)
+  @left(owner, now) == before.left(owner, now) - request.cost
+    and every other: Text { other == owner or @meter(other) == before.meter(other) }
+}
+
+pub spec fn Ledger.is_uncharged(self, before: Ledger) -> Bool { identical(@meters, before.meters) }
+
+pub spec fn Ledger.is_at_capacity(self) -> Bool { @meters.size == @rule.max_owners }
+
 // Judges a request by this rule alone, without charging it.
 pub fn Ledger.verdict(self, request: Request, now: Instant) -> Verdict {
+  // The verdict says exactly when the request starts to fit.
+  claim result.is_allowed() == @has_room_for(request, now)
+  claim every later: Instant {
+    if later >= now {
+      @has_room_for(request, later) == result.promises_room_after(later - now)
+    }
+  }
+
   if not @rule.applies_to(request) { return :unlimited }
   meter = @meter(@rule.owner(request))
   left = @rule.budget.left(meter, now)
@@ -47,6 +76,17 @@ pub fn Ledger.is_too_full_for(self, request: Request) -> Bool {
 // Counts a request that has been decided. It's charged if it was allowed and fits this rule, so a
 // trial rule's budgets hold what they would if it were enforced.
 pub fn Ledger.record(edit self, request: Request, now: Instant, was_allowed: Bool) {
+  spec applies = (old self).rule.applies_to(request)
+  spec fits = (old self).has_room_for(request, now)
+  claim @rule == old @rule
+  claim if was_allowed and applies and fits and not (old self).is_too_full_for(request) {
+    @is_charged(old self, request, now)
+  } else {
+    @is_uncharged(old self)
+  }
+
+  claim @counts.over == old @counts.over + if fits { 0 } else { 1 }
+
   if not @rule.applies_to(request) { return }
   @counts.checked += 1
   owner = @rule.owner(request)
@@ -65,6 +105,14 @@ pub fn Ledger.record(edit self, request: Request, now: Instant, was_allowed: Boo
 
 // Frees the next few meters that are full again. Repeated calls go round all of them.
 pub fn Ledger.forget_full_meters(edit self, now: Instant) {
+  // Nobody's budget changes, now or later.
+  claim @rule == old @rule and @counts == old @counts
+  claim every owner: Text {
+    every later: Instant {
+      if later >= now { @left(owner, later) == (old self).left(owner, later) }
+    }
+  }
+
   for _ in 0..sweep_batch {
     if @sweep_position >= @meters.size {
       @sweep_position = 0

@@ -13,8 +13,21 @@ pub fn Limiter.new(rules: [Rule]) -> Limiter {
   Limiter { ledgers: rules.map(rule => Ledger.new(rule)) }
 }
 
+// Whether every enforced rule has room for the request at that time, if nothing is charged before
+// then. Trial rules have no part in it.
+pub spec fn Limiter.has_room_for(self, request: Request, at: Instant) -> Bool {
+  every ledger in @ledgers { ledger.rule.is_trial or ledger.has_room_for(request, at) }
+}
+
 // Returns the tightest of the enforced rules' verdicts. In a tie, that's the earlier rule's.
 fn Limiter.verdict(self, request: Request, now: Instant) -> Verdict {
+  claim result.is_allowed() == @has_room_for(request, now)
+  claim every later: Instant {
+    if later >= now {
+      @has_room_for(request, later) == result.promises_room_after(later - now)
+    }
+  }
+
   var tightest = Verdict.unlimited
   for ledger in @ledgers {
     if ledger.rule.is_trial { continue }
@@ -31,6 +44,45 @@ fn Limiter.is_too_full_for(self, request: Request) -> Bool {
 
 // Judges a request, and charges it if it's allowed.
 pub fn Limiter.decide(edit self, request: Request, now: Instant) -> Verdict fails TooManyOwners {
+  // A request is allowed exactly when every enforced budget has room.
+  claim if succeeds { result.is_allowed() == (old self).has_room_for(request, now) }
+
+  // Only an enforced rule that's tracking all the owners it may can leave a request undecided.
+  claim if fails {
+    any ledger in old @ledgers { not ledger.rule.is_trial and ledger.is_at_capacity() }
+  }
+
+  claim if fails { identical(self, old self) }
+
+  // It's charged to all of its enforced budgets, or to no budget at all.
+  claim @ledgers.size == old @ledgers.size
+  claim if succeeds {
+    every i, before in old @ledgers {
+      if not result.is_allowed() or not before.rule.applies_to(request) {
+        @ledgers[i].is_uncharged(before)
+      } else {
+        before.rule.is_trial or @ledgers[i].is_charged(before, request, now)
+      }
+    }
+  }
+
+  // After a refusal, the advised wait is enough, and no shorter one is.
+  claim if succeeds and not result.is_allowed() {
+    every later: Instant {
+      if later >= now {
+        @has_room_for(request, later) == result.promises_room_after(later - now)
+      }
+    }
+  }
+
+  // Every rule, trial or not, counts just the requests that it has no room for.
+  claim if succeeds {
+    every i, before in old @ledgers {
+      @ledgers[i].counts.over
+        == before.counts.over + if before.has_room_for(request, now) { 0 } else { 1 }
+    }
+  }
+
   verdict = @verdict(request, now)
   if verdict.is_allowed() and @is_too_full_for(request) { fail TooManyOwners {} }
   for edit ledger in @ledgers { ledger.record(request, now, verdict.is_allowed()) }

@@ -24,3 +24,12 @@ fn Verdict.tightness(self) -> (Int, Int) {
     :refuse_forever(_, _) => (3, 0)
   }
 }
+
+// Whether, by this verdict, the request fits once `waited_ms` has passed.
+pub spec fn Verdict.promises_room_after(self, waited_ms: Int) -> Bool {
+  match self {
+    :unlimited | :allow(_, _) => true
+    :refuse(_, _, wait_ms) => waited_ms >= wait_ms
+    :refuse_forever(_, _) => false
+  }
+}
