@@ -27,8 +27,27 @@ pub fn Recent.find(self, id: Str, now: Instant) -> read Answered? {
   if now <= answered.keep_until { answered } else { none }
 }
 
+// Whether every verdict that `before` would find at `now` or later is still found then.
+pub spec fn Recent.keeps_all_of(self, before: Recent, now: Instant) -> Bool {
+  every id: Text {
+    every later: Instant {
+      if later >= now and before.find(id, later) is some(answered) { @find(id, later) == answered }
+    }
+  }
+}
+
 pub fn Recent.remember(edit self, id: Name, request: Request, verdict: Verdict, now: Instant) {
   require @has_room()
+  require @find(id, now) is none
+
+  claim @keeps_all_of(old self, now)
+  claim every later: Instant {
+    if later <= now + old @window {
+      @find(id, later) is some(answered)
+        and answered.request == request
+        and answered.verdict == verdict
+    }
+  }
 
   keep_until = now + @window
   @answers[id] = Answered { request, verdict, keep_until }
@@ -36,6 +55,8 @@ pub fn Recent.remember(edit self, id: Name, request: Request, verdict: Verdict, 
 }
 
 pub fn Recent.forget_expired(edit self, now: Instant) {
+  claim @keeps_all_of(old self, now)
+
   for _ in 0..forget_batch {
     oldest = @expiries.first() else return
     if now <= oldest.keep_until { return }

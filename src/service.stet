@@ -17,6 +17,9 @@ pub fn Service.new(config: Config) -> Service {
 
 // Returns none for a datagram that gets no reply.
 pub fn Service.answer(edit self, datagram: [u8], now: Instant) -> Text? {
+  // No datagram makes the server forget or change a verdict before its retry window ends.
+  claim @recent.keeps_all_of(old @recent, now)
+
   message = try protocol.parse(datagram)
   @recent.forget_expired(now)
   @limiter.forget_full_meters(now)
@@ -38,6 +41,25 @@ pub fn Service.answer(edit self, datagram: [u8], now: Instant) -> Text? {
 
 // A retransmission is known by its id and not by its sender, whose port may have changed.
 fn Service.check(edit self, id: Name, request: Request, now: Instant) -> Verdict fails Problem {
+  // A retransmission gets the original verdict, and changes no budget and no count.
+  claim if (old @recent).find(id, now) is some(original) and original.request == request {
+    succeeds and result == original.verdict and identical(self, old self)
+  }
+
+  // A new verdict is remembered for the whole window.
+  claim if succeeds and (old @recent).find(id, now) is none {
+    every later: Instant {
+      if later <= now + old @recent.window {
+        @recent.find(id, later) is some(kept) and kept.request == request and kept.verdict == result
+      }
+    }
+  }
+
+  claim @recent.keeps_all_of(old @recent, now)
+
+  // A request that gets an error isn't charged.
+  claim if fails { identical(self, old self) }
+
   if @recent.find(id, now) is some(answered) {
     if answered.request != request { fail :id_in_use }
     return answered.verdict
