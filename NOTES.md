@@ -19,3 +19,21 @@
 4. Waiting the advised time is enough if nobody else spends meanwhile, and no shorter wait is.
 5. A trial rule counts what it would have refused, and never blocks anyone.
 6. No datagram stops the server, and no flood makes it forget what was spent or answered.
+
+## Other rules that a user would notice
+- A tie for the tightest budget goes to the earlier rule in the file.
+- A budget starts full, and unused units never build up beyond its limit.
+- A week begins on Monday.
+- A cost of 0 is never refused, so it shows what's left.
+- The server believes the team that a request names. A user's name is global, so a user who acts for
+  two teams has one user budget. Names are compared byte for byte.
+- A trial budget is charged only for an allowed request that fits it. Trial rules don't affect one
+  another.
+- The retry window runs from the original verdict, and a retransmission doesn't extend it. After it,
+  the same datagram is a new request.
+- A retransmitted refusal repeats the original wait, which by then is longer than it needs to be.
+- Errors aren't remembered, and neither they nor retransmissions are counted in `stats`.
+- A request can get `busy` even after its advised wait, if others have filled a table.
+- A datagram gets no reply if it's over 2,048 bytes, or doesn't begin with a command and a valid id.
+- The server reads the date once, at startup, and counts from there. Setting the machine's clock
+  moves no reset until a restart.
