@@ -40,6 +40,9 @@ pub spec fn Ledger.has_room_for(self, request: Request, at: Instant) -> Bool {
 pub spec fn Ledger.is_charged(self, before: Ledger, request: Request, now: Instant) -> Bool {
   owner = before.rule.owner(request)
   @left(owner, now) == before.left(owner, now) - request.cost
+    and (request.cost == 0
+      or request.cost <= before.left(owner, now)
+        and @meter(owner) == before.rule.budget.spend(before.meter(owner), request.cost, now))
     and every other: Text { other == owner or @meter(other) == before.meter(other) }
 }
 

@@ -19,6 +19,28 @@ pub spec fn Limiter.has_room_for(self, request: Request, at: Instant) -> Bool {
   every ledger in @ledgers { ledger.rule.is_trial or ledger.has_room_for(request, at) }
 }
 
+pub spec fn Limiter.is_at_capacity(self) -> Bool {
+  any ledger in @ledgers { not ledger.rule.is_trial and ledger.is_at_capacity() }
+}
+
+// Whether this is `before` with an allowed request charged to every enforced rule that applies, or
+// a refused one charged to no rule at all.
+pub spec fn Limiter.has_settled(
+  self,
+  before: Limiter,
+  request: Request,
+  verdict: Verdict,
+  now: Instant,
+) -> Bool {
+  @ledgers.size == before.ledgers.size and every i, ledger in before.ledgers {
+    if verdict.is_allowed() and ledger.rule.applies_to(request) {
+      ledger.rule.is_trial or @ledgers[i].is_charged(ledger, request, now)
+    } else {
+      @ledgers[i].is_uncharged(ledger)
+    }
+  }
+}
+
 // Returns the tightest of the enforced rules' verdicts. In a tie, that's the earlier rule's.
 fn Limiter.verdict(self, request: Request, now: Instant) -> Verdict {
   claim result.is_allowed() == @has_room_for(request, now)
@@ -48,23 +70,11 @@ pub fn Limiter.decide(edit self, request: Request, now: Instant) -> Verdict fail
   claim if succeeds { result.is_allowed() == (old self).has_room_for(request, now) }
 
   // Only an enforced rule that's tracking all the owners it may can leave a request undecided.
-  claim if fails {
-    any ledger in old @ledgers { not ledger.rule.is_trial and ledger.is_at_capacity() }
-  }
-
+  claim if fails { (old self).is_at_capacity() }
   claim if fails { identical(self, old self) }
 
-  // It's charged to all of its enforced budgets, or to no budget at all.
-  claim @ledgers.size == old @ledgers.size
-  claim if succeeds {
-    every i, before in old @ledgers {
-      if not result.is_allowed() or not before.rule.applies_to(request) {
-        @ledgers[i].is_uncharged(before)
-      } else {
-        before.rule.is_trial or @ledgers[i].is_charged(before, request, now)
-      }
-    }
-  }
+  // It's charged to all of its budgets or to none.
+  claim if succeeds { @has_settled(old self, request, result, now) }
 
   // After a refusal, the advised wait is enough, and no shorter one is.
   claim if succeeds and not result.is_allowed() {

@@ -46,6 +46,25 @@ fn Service.check(edit self, id: Name, request: Request, now: Instant) -> Verdict
     succeeds and result == original.verdict and identical(self, old self)
   }
 
+  // A new request is decided and charged by its budgets, unless a table is full.
+  claim if (old @recent).find(id, now) is none {
+    if succeeds {
+      result.is_allowed() == (old @limiter).has_room_for(request, now)
+        and @limiter.has_settled(old @limiter, request, result, now)
+    } else {
+      not (old @recent).has_room() or (old @limiter).is_at_capacity()
+    }
+  }
+
+  // The wait that it's told is exact.
+  claim if succeeds and (old @recent).find(id, now) is none and not result.is_allowed() {
+    every later: Instant {
+      if later >= now {
+        @limiter.has_room_for(request, later) == result.promises_room_after(later - now)
+      }
+    }
+  }
+
   // A new verdict is remembered for the whole window.
   claim if succeeds and (old @recent).find(id, now) is none {
     every later: Instant {
