@@ -82,5 +82,9 @@ test "a trial rule with no room for another owner still blocks nobody" {
 test "no datagram stops the server" (command: Bool, rest: List<u8>, now: Instant) {
   var service = service_with(hourly)
   _ = service.answer(concat([if command { "check r1 " } else { "" }, rest]), now)
-  expect service.ask("check fresh nobody-else red search 1", now).starts_with("allow")
+
+  // The datagram may have used any id or budget, but an hour later they're all free again.
+  later = Instant.of(now + 3_600_000) else return
+  expect service.ask("check r1 ann red search 1", later)
+    == "allow r1 budget=hourly left=2 wait_ms=0"
 }
