@@ -6,23 +6,46 @@ import ./service { Service }
 
 type Small = Int where 0 <= it <= 5
 type Pick = Int where 0 <= it <= 1
+type Owner = Int where 0 <= it <= 2
 type Who = user | team | global
 
-// A period of none is a reset on the minute.
-data ModelRule { per: Who, limit: Small, period: ShortPeriod?, only_action: Pick?, trial: Bool }
+// One sweep sees all of so small a table, so the model can free a place as soon as its budget is
+// full again. ledger.tests has larger tables.
+type FewOwners = Int where 1 <= it <= 2
+type FewVerdicts = Int where 1 <= it <= 8
 type ShortPeriod = Int where 1 <= it <= 20
 
-data Ask { user: Pick, team: Pick, action: Pick, cost: Small }
+data ModelRule {
+  per: Who,
+  limit: Small,
+  period: ShortPeriod?,  // With none, it resets on the minute.
+  only_action: Pick?,
+  trial: Bool,
+  max_owners: FewOwners? = none,
+}
 
-type Step = ask(Ask) | send_again(steps_back: Small) | pass(ms: Small) | pass_to_end_of_minute
+data Ask { user: Owner, team: Owner, action: Pick, cost: Small }
+
+type Step =
+  | ask(Ask)
+  | send_again(steps_back: Small)
+  | reuse_id(steps_back: Small, ask: Ask)
+  | pass(ms: Small)
+  | pass_to_end_of_minute
 
 data Charge { rule: Int, owner: Int, cost: Int, at: Int }
 data Sent { id: Int, ask: Ask, at: Int, reply: Text }
-data Tally { checked: Int = 0, over: Int = 0, over_but_allowed: Int = 0 }
+data Tally { checked: Int = 0, over: Int = 0, over_but_allowed: Int = 0, untracked: Int = 0 }
 
 const window_ms = 6
 
-type Model { rules: List<ModelRule>, tallies: List<Tally>, charges: List<Charge> = [] }
+type Model {
+  rules: List<ModelRule>,
+  max_remembered: FewVerdicts?,
+  tallies: List<Tally>,
+  charges: List<Charge> = [],
+  sent: List<Sent> = [],  // The requests that got a verdict of their own.
+}
 
 fn ModelRule.covers(self, ask: Ask) -> Bool { @only_action is none or @only_action == ask.action }
 
@@ -61,16 +84,46 @@ fn Model.wait(self, index: Int, ask: Ask, now: Int) -> Int? {
   if ask.cost <= @left(index, ask, now + wait) { wait } else { none }
 }
 
+// Whether the charge would leave too many owners with a partly spent budget.
+fn Model.is_crowded(self, index: Int, ask: Ask, now: Int) -> Bool {
+  rule = @rules[index]
+  max_owners = rule.max_owners else return false
+  var owners = Set<Int>()
+  for owner in 0..=2 {
+    other = Ask { ..ask, user: owner, team: owner }
+    if @left(index, other, now) < rule.limit { owners.add(rule.owner_of(other)) }
+  }
+
+  if ask.cost > 0 { owners.add(rule.owner_of(ask)) }
+  owners.size > max_owners
+}
+
 fn Model.reply(edit self, id: Int, ask: Ask, now: Int) -> Text {
+  in_window = @sent.filter(each => now - each.at <= window_ms)
+  if in_window.first_where(each => each.id == id) is some(original) {
+    return if original.ask == ask { original.reply } else { "error {id} id_in_use\n" }
+  }
+
+  if @max_remembered == in_window.size { return "error {id} busy\n" }
+  reply = @decide(id, ask, now) else return "error {id} busy\n"
+  @sent.push(Sent { id, ask, at: now, reply })
+  reply
+}
+
+// Returns none if the request fits its budgets, but an enforced rule can't track it.
+fn Model.decide(edit self, id: Int, ask: Ask, now: Int) -> Text? {
   covering = List.filled_by(@rules.size, i => i).filter(i => @rules[i].covers(ask))
   enforced = covering.filter(i => not @rules[i].trial)
   over = covering.filter(i => ask.cost > @left(i, ask, now))
   is_allowed = not enforced.any(i => over.has(i))
+  if is_allowed and enforced.any(i => @is_crowded(i, ask, now)) { return none }
   for i in covering {
     @tallies[i].checked += 1
     if over.has(i) {
       @tallies[i].over += 1
       if is_allowed { @tallies[i].over_but_allowed += 1 }
+    } else if is_allowed and @is_crowded(i, ask, now) {
+      @tallies[i].untracked += 1
     } else if is_allowed {
       @charges.push(Charge { rule: i, owner: @rules[i].owner_of(ask), cost: ask.cost, at: now })
     }
@@ -87,7 +140,7 @@ fn Model.reply(edit self, id: Int, ask: Ask, now: Int) -> Text {
   "refuse {id} budget=r{slowest} left={@left(slowest, ask, now)} wait_ms={wait}\n"
 }
 
-fn rules_file(rules: [ModelRule]) -> Text {
+fn rules_file(rules: [ModelRule], max_remembered: FewVerdicts?) -> Text {
   entries = List.filled_by(rules.size, i => {
     rule = rules[i]
     var fields: List<Text> = [
@@ -96,22 +149,30 @@ fn rules_file(rules: [ModelRule]) -> Text {
       rule.period.map(ms => "\"refills_in\": \"{ms}ms\"") else `"resets_every": "minute"`,
     ]
     if rule.only_action is some(action) { fields.push("\"actions\": [\"{action}\"]") }
+    if rule.max_owners is some(most) { fields.push("\"max_owners\": {most}") }
     "\{{fields.join(", ")}}"
   })
 
-  "\{\"retry_window\": \"{window_ms}ms\", \"rules\": [{entries.join(", ")}]}"
+  limit = max_remembered.map(most => "\"max_remembered\": {most}, ") else ""
+  "\{{limit}\"retry_window\": \"{window_ms}ms\", \"rules\": [{entries.join(", ")}]}"
 }
 
-fn compare_with_model(rules: [ModelRule], steps: [Step]) {
-  var service = Service.new(config.parse(rules_file(rules)))
-  var model = Model { rules: copy rules, tallies: List.filled(rules.size, Tally {}) }
-  var sent = List<Sent>(), now = 1_799_000_000_000
+fn compare_with_model(rules: [ModelRule], max_remembered: FewVerdicts?, steps: [Step]) {
+  var service = Service.new(config.parse(rules_file(rules, max_remembered)))
+  var model = Model {
+    rules: copy rules,
+    max_remembered,
+    tallies: List.filled(rules.size, Tally {}),
+  }
+
+  var asked = List<(Int, Ask)>(), now = 1_799_000_000_000
   for new_id, step in steps {
     (id, ask) = match step {
       :ask(new) => (new_id, new)
-      :send_again(steps_back) => {
-        earlier = sent.get(sent.size - 1 - steps_back) else continue
-        (earlier.id, earlier.ask)
+      :send_again(steps_back) => asked.get(asked.size - 1 - steps_back) else continue
+      :reuse_id(steps_back, new) => {
+        (old_id, _) = asked.get(asked.size - 1 - steps_back) else continue
+        (old_id, new)
       }
       :pass(ms) => {
         now += ms
@@ -123,45 +184,63 @@ fn compare_with_model(rules: [ModelRule], steps: [Step]) {
       }
     }
 
-    if not sent.any(each => each.id == id and now - each.at <= window_ms) {
-      sent.push(Sent { id, ask, at: now, reply: model.reply(id, ask, now) })
-    }
-
+    asked.push((id, ask))
     expect service.answer("check {id} {ask.user} {ask.team} {ask.action} {ask.cost}", now)
-      == sent.last_where(each => each.id == id)?.reply
+      == model.reply(id, ask, now)
   }
 
   for i, tally in model.tallies {
     counts = "checked={tally.checked} over={tally.over} over_but_allowed={tally.over_but_allowed}"
-    expect service.answer("stats s r{i}", now) == "counts s {counts} untracked=0\n"
+    expect service.answer("stats s r{i}", now) == "counts s {counts} untracked={tally.untracked}\n"
   }
 }
 
-test "every reply is the model's" (rules: [ModelRule; 3], steps: List<Step>) {
-  compare_with_model(rules, steps)
+test "every reply is the model's" (
+  rules: [ModelRule; 3],
+  max_remembered: FewVerdicts?,
+  steps: List<Step>,
+) {
+  compare_with_model(rules, max_remembered, steps)
 }
 
-test "every reply is the model's in a long run" (seed: u32, periods: [ShortPeriod; 2]) {
-  rules = [
+fn random_ask(edit rng: random.Rng, owners: Int) -> Ask {
+  Ask { user: rng.below(owners), team: rng.below(owners), action: rng.below(2), cost: rng.below(4) }
+}
+
+fn long_run(seed: u32, owners: Int) -> List<Step> {
+  var rng = random.new(seed), steps = List<Step>()
+  for _ in 0..105 {
+    steps.push(match rng.below(21) {
+      0 => :pass_to_end_of_minute
+      1..=3 => :send_again(rng.below(6))
+      4..=8 => :pass(rng.below(6))
+      9 => :reuse_id(rng.below(6), random_ask(edit rng, owners))
+      else => :ask(random_ask(edit rng, owners))
+    })
+  }
+
+  steps
+}
+
+fn mixed_rules(periods: [ShortPeriod; 2]) -> List<ModelRule> {
+  [
     ModelRule { per: :user, limit: 3, period: periods[0], only_action: none, trial: false },
     ModelRule { per: :team, limit: 5, period: none, only_action: 0, trial: false },
     ModelRule { per: :global, limit: 5, period: periods[1], only_action: none, trial: false },
     ModelRule { per: :team, limit: 2, period: 7, only_action: none, trial: true },
   ]
-  var rng = random.new(seed), steps = List<Step>()
-  for _ in 0..100 {
-    steps.push(match rng.below(20) {
-      0 => :pass_to_end_of_minute
-      1..=3 => :send_again(rng.below(6))
-      4..=8 => :pass(rng.below(6))
-      else => :ask(Ask {
-        user: rng.below(2),
-        team: rng.below(2),
-        action: rng.below(2),
-        cost: rng.below(4),
-      })
-    })
-  }
+}
 
-  compare_with_model(rules, steps)
+test "every reply is the model's in a long run" (seed: u32, periods: [ShortPeriod; 2]) {
+  compare_with_model(mixed_rules(periods), none, long_run(seed, owners: 2))
+}
+
+test "every reply is the model's while the tables fill and empty" (
+  seed: u32,
+  periods: [ShortPeriod; 2],
+  max_owners: [FewOwners; 4],
+) {
+  var rules = mixed_rules(periods)
+  for i in 0..4 { rules[i].max_owners = max_owners[i] }
+  compare_with_model(rules, 6, long_run(seed, owners: 3))
 }

@@ -79,6 +79,28 @@ test "a trial rule with no room for another owner still blocks nobody" {
   expect service.ask("stats s1 hourly", 0).ends_with("untracked=1")
 }
 
+test "a full trial rule tracks a newcomer once a budget is full again" {
+  var service = service_with(hourly.replace(`"limit"`, `"trial": true, ` + one_owner))
+  _ = service.ask("check r1 ann red search 1", 0)
+  for id in ["r2", "r3"] { _ = service.ask("check {id} bob red search 2", 3_600_000) }
+  expect service.ask("stats s1 hourly", 3_600_000)
+    == "counts s1 checked=3 over=1 over_but_allowed=1 untracked=0"
+}
+
+test "a full rule doesn't hold up an action that it doesn't cover" {
+  var service = service_with(hourly.replace(`"limit"`, `"actions": ["search"], ` + one_owner))
+  _ = service.ask("check r1 ann red search 1", 0)
+  expect service.ask("check r2 bob red send 1", 0) == "allow r2 budget=- left=- wait_ms=0"
+}
+
+test "a newcomer that's over a budget is told so, even when a rule is full" {
+  team = `}, {"name": "team", "per": "team", "limit": 2, "refills_in": "2s"}]`
+  var service = service_with(hourly.replace(`"limit"`, one_owner).replace("}]", team))
+  _ = service.ask("check r1 ann red search 2", 0)
+  expect service.ask("check r2 bob red search 1", 0) == "refuse r2 budget=team left=0 wait_ms=1000"
+  expect service.ask("check r3 bob red search 3", 0) == "refuse r3 budget=team left=0 wait_ms=never"
+}
+
 test "no datagram stops the server" (command: Bool, rest: List<u8>, now: Instant) {
   var service = service_with(hourly)
   _ = service.answer(concat([if command { "check r1 " } else { "" }, rest]), now)
