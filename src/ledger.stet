@@ -50,6 +50,12 @@ pub spec fn Ledger.is_uncharged(self, before: Ledger) -> Bool { identical(@meter
 
 pub spec fn Ledger.is_at_capacity(self) -> Bool { @meters.size == @rule.max_owners }
 
+// Whether charging the request takes a new meter, and there's no place for one.
+pub spec fn Ledger.lacks_place_for(self, request: Request) -> Bool {
+  needs_meter = @rule.applies_to(request) and request.cost > 0
+  needs_meter and @meters.get(@rule.owner(request)) is none and @is_at_capacity()
+}
+
 // Judges a request by this rule alone, without charging it.
 pub fn Ledger.verdict(self, request: Request, now: Instant) -> Verdict {
   // The verdict says exactly when the request starts to fit.
@@ -70,6 +76,8 @@ pub fn Ledger.verdict(self, request: Request, now: Instant) -> Verdict {
 
 // Whether charging the request would take this rule past its `max_owners`.
 pub fn Ledger.is_too_full_for(self, request: Request) -> Bool {
+  claim result == @lacks_place_for(request)
+
   @meters.size >= @rule.max_owners
     and @rule.applies_to(request)
     and request.cost > 0
@@ -82,7 +90,7 @@ pub fn Ledger.record(edit self, request: Request, now: Instant, was_allowed: Boo
   spec applies = (old self).rule.applies_to(request)
   spec fits = (old self).has_room_for(request, now)
   claim @rule == old @rule
-  claim if was_allowed and applies and fits and not (old self).is_too_full_for(request) {
+  claim if was_allowed and applies and fits and not (old self).lacks_place_for(request) {
     @is_charged(old self, request, now)
   } else {
     @is_uncharged(old self)

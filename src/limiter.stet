@@ -19,8 +19,10 @@ pub spec fn Limiter.has_room_for(self, request: Request, at: Instant) -> Bool {
   every ledger in @ledgers { ledger.rule.is_trial or ledger.has_room_for(request, at) }
 }
 
-pub spec fn Limiter.is_at_capacity(self) -> Bool {
-  any ledger in @ledgers { not ledger.rule.is_trial and ledger.is_at_capacity() }
+// Whether the request fits its budgets, but an enforced rule has no place to record the charge.
+pub spec fn Limiter.is_busy_for(self, request: Request, now: Instant) -> Bool {
+  @has_room_for(request, now)
+    and any ledger in @ledgers { not ledger.rule.is_trial and ledger.lacks_place_for(request) }
 }
 
 // Whether this is `before` with an allowed request charged to every enforced rule that applies, or
@@ -69,9 +71,19 @@ pub fn Limiter.decide(edit self, request: Request, now: Instant) -> Verdict fail
   // A request is allowed exactly when every enforced budget has room.
   claim if succeeds { result.is_allowed() == (old self).has_room_for(request, now) }
 
-  // Only an enforced rule that's tracking all the owners it may can leave a request undecided.
-  claim if fails { (old self).is_at_capacity() }
+  // It's left undecided exactly when it needs a place that an enforced rule doesn't have.
+  claim fails == (old self).is_busy_for(request, now)
   claim if fails { identical(self, old self) }
+
+  // A full table never turns away a free request, an action that its rule doesn't cover, or an
+  // owner who's partway through that budget.
+  claim if fails {
+    request.cost > 0 and any ledger in @ledgers {
+      ledger.is_at_capacity()
+        and ledger.rule.applies_to(request)
+        and ledger.left(ledger.rule.owner(request), now) == ledger.rule.budget.limit
+    }
+  }
 
   // It's charged to all of its budgets or to none.
   claim if succeeds { @has_settled(old self, request, result, now) }

@@ -15,6 +15,11 @@ pub fn Service.new(config: Config) -> Service {
   }
 }
 
+// Whether a new request needs room in a table that has none.
+spec fn Service.is_busy_for(self, request: Request, now: Instant) -> Bool {
+  not @recent.has_room() or @limiter.is_busy_for(request, now)
+}
+
 // Returns none for a datagram that gets no reply.
 pub fn Service.answer(edit self, datagram: [u8], now: Instant) -> Text? {
   // No datagram makes the server forget or change a verdict before its retry window ends.
@@ -46,13 +51,19 @@ fn Service.check(edit self, id: Name, request: Request, now: Instant) -> Verdict
     succeeds and result == original.verdict and identical(self, old self)
   }
 
-  // A new request is decided and charged by its budgets, unless a table is full.
+  // A different request can't use its id.
+  claim if (old @recent).find(id, now) is some(original) and original.request != request {
+    fails :id_in_use
+  }
+
+  // A new request is decided and charged by its budgets, unless it needs room in a full table.
   claim if (old @recent).find(id, now) is none {
-    if succeeds {
-      result.is_allowed() == (old @limiter).has_room_for(request, now)
-        and @limiter.has_settled(old @limiter, request, result, now)
+    if (old self).is_busy_for(request, now) {
+      fails :busy
     } else {
-      not (old @recent).has_room() or (old @limiter).is_at_capacity()
+      succeeds
+        and result.is_allowed() == (old @limiter).has_room_for(request, now)
+        and @limiter.has_settled(old @limiter, request, result, now)
     }
   }
 
