@@ -22,6 +22,7 @@ pub type Ledger {
   sweep_position: Size = 0,
 }
   claim @meters.size <= @rule.max_owners
+  claim @sweep_position <= @meters.size
 
 pub fn Ledger.new(take rule: Rule) -> Ledger { Ledger { rule } }
 
@@ -54,6 +55,36 @@ pub spec fn Ledger.is_at_capacity(self) -> Bool { @meters.size == @rule.max_owne
 pub spec fn Ledger.lacks_place_for(self, request: Request) -> Bool {
   needs_meter = @rule.applies_to(request) and request.cost > 0
   needs_meter and @meters.get(@rule.owner(request)) is none and @is_at_capacity()
+}
+
+// Whether this is `before` after one sweep at `now`.
+pub spec fn Ledger.is_swept(self, before: Ledger, now: Instant) -> Bool {
+  @rule == before.rule
+    and @counts == before.counts
+    and @has_dropped_only_full_meters(before, now)
+    and @has_advanced_sweep(before, now, sweep_batch)
+}
+
+spec fn Ledger.has_dropped_only_full_meters(self, before: Ledger, now: Instant) -> Bool {
+  @meters.size <= before.meters.size and every owner: Text {
+    @meters.get(owner) == before.meters.get(owner)
+      or @meters.get(owner) is none and before.left(owner, now) == before.rule.budget.limit
+  }
+}
+
+// Whether a place has been freed, or else the sweep is `steps` nearer to every meter that's full.
+spec fn Ledger.has_advanced_sweep(self, before: Ledger, now: Instant, steps: Int) -> Bool {
+  @meters.size < before.meters.size
+    or identical(@meters, before.meters) and every i, entry in @meters.entry_list() {
+      if @rule.budget.left(entry.value, now) == @rule.budget.limit {
+        @steps_to(i) == before.steps_to(i) - steps
+      }
+    }
+}
+
+// How many meters the sweep looks at before the one at `position`.
+spec fn Ledger.steps_to(self, position: Int) -> Int {
+  position - @sweep_position + if position < @sweep_position { @meters.size } else { 0 }
 }
 
 // Judges a request by this rule alone, without charging it.
@@ -116,15 +147,19 @@ pub fn Ledger.record(edit self, request: Request, now: Instant, was_allowed: Boo
 
 // Frees the next few meters that are full again. Repeated calls go round all of them.
 pub fn Ledger.forget_full_meters(edit self, now: Instant) {
+  claim @is_swept(old self, now)
+
   // Nobody's budget changes, now or later.
-  claim @rule == old @rule and @counts == old @counts
   claim every owner: Text {
     every later: Instant {
       if later >= now { @left(owner, later) == (old self).left(owner, later) }
     }
   }
 
-  for _ in 0..sweep_batch {
+  for steps in 0..sweep_batch {
+    invariant @has_dropped_only_full_meters(old self, now)
+    invariant @has_advanced_sweep(old self, now, steps)
+
     if @sweep_position >= @meters.size {
       @sweep_position = 0
       if @meters.is_empty() { return }

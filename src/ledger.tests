@@ -14,3 +14,19 @@ test "the sweep frees every full meter, and keeps every other" {
   for _ in 0..100 / sweep_batch { ledger.forget_full_meters(2000) }
   expect ledger.meters.is_empty()
 }
+
+test "a full table has a place after one round of the sweep, wherever that starts" {
+  budget = Budget { limit: 2, refill: :steady(2000) }
+  var ledger = Ledger.new(Rule { name: "user", per: :user, budget, max_owners: 21 })
+  request = Request { user: "newcomer", team: "red", action: "search", cost: 1 }
+  first_to_refill = each(0..21)
+  for i in 0..21 {
+    cost = if i == first_to_refill { 1 } else { 2 }
+    ledger.record(Request { ..request, user: "{i}", cost }, 0, true)
+  }
+
+  for _ in 0..each(0..21) { ledger.forget_full_meters(999) }
+  expect ledger.is_too_full_for(request)
+  for _ in 0..21.ceil_div(sweep_batch) { ledger.forget_full_meters(1000) }
+  expect not ledger.is_too_full_for(request) and ledger.meters.size == 20
+}

@@ -43,6 +43,12 @@ pub spec fn Limiter.has_settled(
   }
 }
 
+// Whether this is `before` after one sweep of every rule, trial or not.
+pub spec fn Limiter.is_swept(self, before: Limiter, now: Instant) -> Bool {
+  @ledgers.size == before.ledgers.size
+    and every i, ledger in before.ledgers { @ledgers[i].is_swept(ledger, now) }
+}
+
 // Returns the tightest of the enforced rules' verdicts. In a tie, that's the earlier rule's.
 fn Limiter.verdict(self, request: Request, now: Instant) -> Verdict {
   claim result.is_allowed() == @has_room_for(request, now)
@@ -113,6 +119,17 @@ pub fn Limiter.decide(edit self, request: Request, now: Instant) -> Verdict fail
 }
 
 pub fn Limiter.forget_full_meters(edit self, now: Instant) {
+  claim @is_swept(old self, now)
+
+  // No request fits sooner or later than it would have.
+  claim every request: Request {
+    every later: Instant {
+      if later >= now {
+        @has_room_for(request, later) == (old self).has_room_for(request, later)
+      }
+    }
+  }
+
   for edit ledger in @ledgers { ledger.forget_full_meters(now) }
 }
 
