@@ -37,6 +37,27 @@ pub spec fn Ledger.has_room_for(self, request: Request, at: Instant) -> Bool {
   not @rule.applies_to(request) or request.cost <= @left(@rule.owner(request), at)
 }
 
+pub spec fn Ledger.enforces(self, request: Request) -> Bool {
+  not @rule.is_trial and @rule.applies_to(request)
+}
+
+// Whether the verdict names this rule, and all that it says is true of this rule's budget.
+pub spec fn Ledger.is_described_by(self, verdict: Verdict, request: Request, now: Instant) -> Bool {
+  available = @left(@rule.owner(request), now)
+  match verdict {
+    :unlimited => false
+    :allow(name, left) => name == @rule.name and left == available - request.cost
+    :refuse(name, left, wait_ms) => name == @rule.name
+      and left == available
+      and wait_ms > 0
+      and every later: Instant {
+        if later >= now { @has_room_for(request, later) == (later >= now + wait_ms) }
+      }
+    :refuse_forever(name, left) =>
+      name == @rule.name and left == available and request.cost > @rule.budget.limit
+  }
+}
+
 // Whether this is `before` with the request's cost taken from its owner, and from nobody else.
 pub spec fn Ledger.is_charged(self, before: Ledger, request: Request, now: Instant) -> Bool {
   owner = before.rule.owner(request)
@@ -55,6 +76,30 @@ pub spec fn Ledger.is_at_capacity(self) -> Bool { @meters.size == @rule.max_owne
 pub spec fn Ledger.lacks_place_for(self, request: Request) -> Bool {
   needs_meter = @rule.applies_to(request) and request.cost > 0
   needs_meter and @meters.get(@rule.owner(request)) is none and @is_at_capacity()
+}
+
+// Whether this is `before` with a decided request counted, and charged if it should be.
+pub spec fn Ledger.has_recorded(
+  self,
+  before: Ledger,
+  request: Request,
+  now: Instant,
+  was_allowed: Bool,
+) -> Bool {
+  applies = before.rule.applies_to(request)
+  is_over = not before.has_room_for(request, now)
+  is_due = was_allowed and applies and not is_over
+  is_untracked = is_due and before.lacks_place_for(request)
+  @rule == before.rule
+    and @counts.checked == before.counts.checked + Int(applies)
+    and @counts.over == before.counts.over + Int(is_over)
+    and @counts.over_but_allowed == before.counts.over_but_allowed + Int(is_over and was_allowed)
+    and @counts.untracked == before.counts.untracked + Int(is_untracked)
+    and if is_due and not is_untracked {
+      @is_charged(before, request, now)
+    } else {
+      @is_uncharged(before)
+    }
 }
 
 // Whether this is `before` after one sweep at `now`.
@@ -97,6 +142,12 @@ pub fn Ledger.verdict(self, request: Request, now: Instant) -> Verdict {
     }
   }
 
+  claim if @rule.applies_to(request) {
+    @is_described_by(result, request, now)
+  } else {
+    result is :unlimited
+  }
+
   if not @rule.applies_to(request) { return :unlimited }
   meter = @meter(@rule.owner(request))
   left = @rule.budget.left(meter, now)
@@ -118,16 +169,7 @@ pub fn Ledger.is_too_full_for(self, request: Request) -> Bool {
 // Counts a request that has been decided. It's charged if it was allowed and fits this rule, so a
 // trial rule's budgets hold what they would if it were enforced.
 pub fn Ledger.record(edit self, request: Request, now: Instant, was_allowed: Bool) {
-  spec applies = (old self).rule.applies_to(request)
-  spec fits = (old self).has_room_for(request, now)
-  claim @rule == old @rule
-  claim if was_allowed and applies and fits and not (old self).lacks_place_for(request) {
-    @is_charged(old self, request, now)
-  } else {
-    @is_uncharged(old self)
-  }
-
-  claim @counts.over == old @counts.over + if fits { 0 } else { 1 }
+  claim @has_recorded(old self, request, now, was_allowed)
 
   if not @rule.applies_to(request) { return }
   @counts.checked += 1

@@ -43,6 +43,41 @@ pub spec fn Limiter.has_settled(
   }
 }
 
+// Whether every rule, trial or not, has counted the request, and charged it if it should.
+pub spec fn Limiter.has_recorded(
+  self,
+  before: Limiter,
+  request: Request,
+  verdict: Verdict,
+  now: Instant,
+) -> Bool {
+  @ledgers.size == before.ledgers.size and every i, ledger in before.ledgers {
+    @ledgers[i].has_recorded(ledger, request, now, verdict.is_allowed())
+  }
+}
+
+// Whether the verdict describes an enforced budget of the request's, if it has any. For one that
+// allows, no other may have less left. A refusal's wait is the longest because it's enough for all.
+pub spec fn Limiter.is_described_by(
+  self,
+  verdict: Verdict,
+  request: Request,
+  now: Instant,
+) -> Bool {
+  if verdict is :unlimited {
+    return every ledger in @ledgers { not ledger.enforces(request) }
+  }
+
+  (any ledger in @ledgers {
+    ledger.enforces(request) and ledger.is_described_by(verdict, request, now)
+  })
+    and every ledger in @ledgers {
+      if verdict is :allow(_, left) and ledger.enforces(request) {
+        left <= ledger.left(ledger.rule.owner(request), now) - request.cost
+      }
+    }
+}
+
 // Whether this is `before` after one sweep of every rule, trial or not.
 pub spec fn Limiter.is_swept(self, before: Limiter, now: Instant) -> Bool {
   @ledgers.size == before.ledgers.size
@@ -57,6 +92,8 @@ fn Limiter.verdict(self, request: Request, now: Instant) -> Verdict {
       @has_room_for(request, later) == result.promises_room_after(later - now)
     }
   }
+
+  claim @is_described_by(result, request, now)
 
   var tightest = Verdict.unlimited
   for ledger in @ledgers {
@@ -103,13 +140,11 @@ pub fn Limiter.decide(edit self, request: Request, now: Instant) -> Verdict fail
     }
   }
 
-  // Every rule, trial or not, counts just the requests that it has no room for.
-  claim if succeeds {
-    every i, before in old @ledgers {
-      @ledgers[i].counts.over
-        == before.counts.over + if before.has_room_for(request, now) { 0 } else { 1 }
-    }
-  }
+  // The verdict names the tightest budget, and never a trial's.
+  claim if succeeds { (old self).is_described_by(result, request, now) }
+
+  // Every rule keeps its counts, and a trial rule keeps its budgets too.
+  claim if succeeds { @has_recorded(old self, request, result, now) }
 
   verdict = @verdict(request, now)
   if verdict.is_allowed() and @is_too_full_for(request) { fail TooManyOwners {} }

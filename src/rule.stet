@@ -16,6 +16,8 @@ pub data Rule {
 }
 
 pub fn Rule.applies_to(self, request: Request) -> Bool {
+  claim result == (@actions is none or @actions is some(listed) and listed.has(request.action))
+
   actions = @actions else return true
   actions.has(request.action)
 }
@@ -27,4 +29,12 @@ pub fn Rule.owner(self, request: Request) -> Str {
     :team => request.team
     :global => ""
   }
+}
+
+// Two requests draw on the same budget exactly when the rule says that they share one.
+pub proof fn budgets_are_shared_by_scope(rule: Rule, a: Request, b: Request) {
+  spec is_shared = rule.owner(a) == rule.owner(b)
+  claim if rule.per == :user { is_shared == (a.user == b.user) }
+  claim if rule.per == :team { is_shared == (a.team == b.team) }
+  claim if rule.per == :global { is_shared }
 }

@@ -63,7 +63,9 @@ fn Service.check(edit self, id: Name, request: Request, now: Instant) -> Verdict
     } else {
       succeeds
         and result.is_allowed() == (old @limiter).has_room_for(request, now)
+        and (old @limiter).is_described_by(result, request, now)
         and @limiter.has_settled(old @limiter, request, result, now)
+        and @limiter.has_recorded(old @limiter, request, result, now)
     }
   }
 
