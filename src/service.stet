@@ -78,15 +78,12 @@ fn Service.check(edit self, id: Name, request: Request, now: Instant) -> Verdict
     }
   }
 
-  // A new verdict is remembered for the whole window.
+  // A new verdict is remembered for exactly one window, and no other is touched.
   claim if succeeds and (old @recent).find(id, now) is none {
-    every later: Instant {
-      if later <= now + old @recent.window {
-        @recent.find(id, later) is some(kept) and kept.request == request and kept.verdict == result
-      }
-    }
+    @recent.holds(id, request, result, now)
   }
 
+  claim @recent.agrees_with(old @recent, now, except_id: id)
   claim @recent.keeps_all_of(old @recent, now)
 
   // A request that gets an error isn't charged.
