@@ -19,6 +19,15 @@ pub spec fn Limiter.has_room_for(self, request: Request, at: Instant) -> Bool {
   every ledger in @ledgers { ledger.rule.is_trial or ledger.has_room_for(request, at) }
 }
 
+// Whether the request starts to fit exactly when a verdict that was given at `now` says it does.
+pub spec fn Limiter.keeps_promise(self, verdict: Verdict, request: Request, now: Instant) -> Bool {
+  every later: Instant {
+    if later >= now {
+      @has_room_for(request, later) == verdict.promises_room_after(later - now)
+    }
+  }
+}
+
 // Whether the request fits its budgets, but an enforced rule has no place to record the charge.
 pub spec fn Limiter.is_busy_for(self, request: Request, now: Instant) -> Bool {
   @has_room_for(request, now)
@@ -87,12 +96,7 @@ pub spec fn Limiter.is_swept(self, before: Limiter, now: Instant) -> Bool {
 // Returns the tightest of the enforced rules' verdicts. In a tie, that's the earlier rule's.
 fn Limiter.verdict(self, request: Request, now: Instant) -> Verdict {
   claim result.is_allowed() == @has_room_for(request, now)
-  claim every later: Instant {
-    if later >= now {
-      @has_room_for(request, later) == result.promises_room_after(later - now)
-    }
-  }
-
+  claim @keeps_promise(result, request, now)
   claim @is_described_by(result, request, now)
 
   var tightest = Verdict.unlimited
@@ -132,13 +136,7 @@ pub fn Limiter.decide(edit self, request: Request, now: Instant) -> Verdict fail
   claim if succeeds { @has_settled(old self, request, result, now) }
 
   // After a refusal, the advised wait is enough, and no shorter one is.
-  claim if succeeds and not result.is_allowed() {
-    every later: Instant {
-      if later >= now {
-        @has_room_for(request, later) == result.promises_room_after(later - now)
-      }
-    }
-  }
+  claim if succeeds and not result.is_allowed() { @keeps_promise(result, request, now) }
 
   // The verdict names the tightest budget, and never a trial's.
   claim if succeeds { (old self).is_described_by(result, request, now) }
@@ -168,6 +166,31 @@ pub fn Limiter.forget_full_meters(edit self, now: Instant) {
   for edit ledger in @ledgers { ledger.forget_full_meters(now) }
 }
 
+pub proof fn a_sweep_changes_no_verdict(
+  before: Limiter,
+  swept: Limiter,
+  request: Request,
+  verdict: Verdict,
+  now: Instant,
+) {
+  require swept.is_swept(before, now)
+  require swept.is_described_by(verdict, request, now)
+
+  claim before.is_described_by(verdict, request, now)
+
+  prove every i, ledger in before.ledgers {
+    ledger.is_described_by(verdict, request, now)
+      == swept.ledgers[i].is_described_by(verdict, request, now)
+  }
+}
+
 pub fn Limiter.counts(self, rule_name: Str) -> Counts? {
+  claim match result {
+    some(counts) => any ledger in @ledgers {
+      ledger.rule.name == rule_name and ledger.counts == counts
+    }
+    none => every ledger in @ledgers { ledger.rule.name != rule_name }
+  }
+
   @ledgers.first_where(ledger => ledger.rule.name == rule_name)?.counts
 }

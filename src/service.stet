@@ -1,6 +1,6 @@
 // All of the server's state, and the reply to each datagram.
 import ./config { Config }
-import ./limiter { Limiter }
+import ./limiter { Limiter, a_sweep_changes_no_verdict }
 import ./protocol { Problem }
 import ./recent { Recent }
 import ./units { Instant, Name }
@@ -20,18 +20,84 @@ spec fn Service.is_busy_for(self, request: Request, now: Instant) -> Bool {
   not @recent.has_room() or @limiter.is_busy_for(request, now)
 }
 
+// Whether this is `before` with nothing done to it but a sweep.
+spec fn Service.is_swept(self, before: Service, now: Instant) -> Bool {
+  @limiter.is_swept(before.limiter, now)
+    and @recent.agrees_with(before.recent, now, except_id: none)
+}
+
+// Whether this is `before` after a sweep and a new request, and `verdict` is the right one for it.
+spec fn Service.has_decided(
+  self,
+  before: Service,
+  id: Name,
+  request: Request,
+  verdict: Verdict,
+  now: Instant,
+) -> Bool {
+  // The verdict is judged by the budgets as they were before the sweep.
+  verdict.is_allowed() == before.limiter.has_room_for(request, now)
+    and before.limiter.is_described_by(verdict, request, now)
+    and (verdict.is_allowed() or @limiter.keeps_promise(verdict, request, now))
+    and @recent.holds(id, request, verdict, now)
+    and @recent.agrees_with(before.recent, now, except_id: id)
+    and any swept: Limiter {
+      swept.is_swept(before.limiter, now)
+        and @limiter.has_settled(swept, request, verdict, now)
+        and @limiter.has_recorded(swept, request, verdict, now)
+    }
+}
+
 // Returns none for a datagram that gets no reply.
 pub fn Service.answer(edit self, datagram: [u8], now: Instant) -> Text? {
   // No datagram makes the server forget or change a verdict before its retry window ends.
   claim @recent.keeps_all_of(old @recent, now)
 
+  claim if protocol.parse(datagram) returns none { result is none and identical(self, old self) }
+
+  // Only a new request's verdict charges or counts anything.
+  claim if protocol.parse(datagram) returns some(message) {
+    id = message.id
+    match message.command {
+      :check(request) => if (old @recent).find(id, now) is some(original) {
+        @is_swept(old self, now)
+          and result
+            == if original.request == request {
+              protocol.verdict_reply(id, original.verdict)
+            } else {
+              protocol.error_reply(id, :id_in_use)
+            }
+      } else if @recent.find(id, now) is some(new) {
+        @has_decided(old self, id, request, new.verdict, now)
+          and result == protocol.verdict_reply(id, new.verdict)
+      } else {
+        @is_swept(old self, now)
+          and result == protocol.error_reply(id, :busy)
+          and ((old @recent).is_full_at(now) or @limiter.is_busy_for(request, now))
+      }
+      :stats(rule) => @is_swept(old self, now)
+        and result == match @limiter.counts(rule) {
+          some(counts) => protocol.counts_reply(id, counts)
+          none => protocol.error_reply(id, :unknown_rule)
+        }
+      :malformed => @is_swept(old self, now) and result == protocol.error_reply(id, :bad_request)
+    }
+  }
+
   message = try protocol.parse(datagram)
   @recent.forget_expired(now)
   @limiter.forget_full_meters(now)
+  spec swept = @limiter
   match message.command {
     :check(request) => {
       verdict = @check(message.id, request, now) catch problem {
         return protocol.error_reply(message.id, problem)
+      }
+
+      prove if (old @recent).find(message.id, now) is none {
+        @has_decided(old self, message.id, request, verdict, now)
+      } by {
+        a_sweep_changes_no_verdict(old @limiter, swept, request, verdict, now)
       }
 
       protocol.verdict_reply(message.id, verdict)
@@ -71,11 +137,7 @@ fn Service.check(edit self, id: Name, request: Request, now: Instant) -> Verdict
 
   // The wait that it's told is exact.
   claim if succeeds and (old @recent).find(id, now) is none and not result.is_allowed() {
-    every later: Instant {
-      if later >= now {
-        @limiter.has_room_for(request, later) == result.promises_room_after(later - now)
-      }
-    }
+    @limiter.keeps_promise(result, request, now)
   }
 
   // A new verdict is remembered for exactly one window, and no other is touched.
