@@ -1,4 +1,6 @@
 // All of the server's state, and the reply to each datagram.
+part runs
+
 import ./config { Config }
 import ./limiter { Limiter, a_sweep_changes_no_verdict }
 import ./protocol { Problem }

@@ -110,3 +110,26 @@ test "no datagram stops the server" (command: Bool, rest: List<u8>, now: Instant
   expect service.ask("check r1 ann red search 1", later)
     == "allow r1 budget=hourly left=2 wait_ms=0"
 }
+
+fn arrival(text: Str, at: Instant) -> Arrival { Arrival { datagram: copy text.bytes, at } }
+
+// Has every kind of datagram, and none that takes anything more from Ann's budget.
+fn other_traffic() -> List<Arrival> {
+  [
+    arrival("check r1 ann red search 2", 10),
+    arrival("check r1 bob red search 1", 10),
+    arrival("check b1 bob red search 3", 20),
+    arrival("check b2 bob red search 1", 30),
+    arrival("check a1 ann red search 3", 40),
+    arrival("check a2 ann red search 0", 50),
+    arrival("check a3 ann red search lots", 60),
+    arrival("stats s1 hourly", 70),
+    arrival("noise", 80),
+  ]
+}
+
+test "the proof about retransmissions covers a run with every kind of datagram" {
+  var service = service_with(hourly)
+  first = arrival("check r1 ann red search {each(2, 4)}", 0)
+  expect retransmission_is_free(edit service, first, other_traffic(), 2000) == true
+}
