@@ -55,6 +55,18 @@ pub fn Budget.spend(self, meter: Meter, cost: Units, now: Instant) -> Meter {
   Meter { credit: @credit_at(meter, now) - @credit_for(cost), since: max(meter.since, now) }
 }
 
+// Whether `after` is what a datagram at `now` makes of `before` by spending `cost`, which may be 0.
+// A meter that's full again may first be swapped for a new one.
+pub spec fn Budget.is_step(self, before: Meter, cost: Units, now: Instant, after: Meter) -> Bool {
+  @is_spent(before, cost, now, after)
+    or @left(before, now) == @limit and @is_spent(@full_meter(), cost, now, after)
+}
+
+pub spec fn Budget.is_spent(self, before: Meter, cost: Units, now: Instant, after: Meter) -> Bool {
+  if cost == 0 { return after == before }
+  cost <= @left(before, now) and after == @spend(before, cost, now)
+}
+
 // How many milliseconds it takes until a cost that doesn't fit yet does.
 pub fn Budget.wait_ms(self, meter: Meter, cost: Units, now: Instant) -> Int {
   require @left(meter, now) < cost <= @limit

@@ -26,7 +26,7 @@ pub type Ledger {
 
 pub fn Ledger.new(take rule: Rule) -> Ledger { Ledger { rule } }
 
-fn Ledger.meter(self, owner: Str) -> Meter { @meters.get(owner) else @rule.budget.full_meter() }
+pub fn Ledger.meter(self, owner: Str) -> Meter { @meters.get(owner) else @rule.budget.full_meter() }
 
 // How many units `owner` could spend at that time, if nothing is charged before then.
 pub spec fn Ledger.left(self, owner: Str, at: Instant) -> Int {
@@ -62,9 +62,8 @@ pub spec fn Ledger.is_described_by(self, verdict: Verdict, request: Request, now
 pub spec fn Ledger.is_charged(self, before: Ledger, request: Request, now: Instant) -> Bool {
   owner = before.rule.owner(request)
   @left(owner, now) == before.left(owner, now) - request.cost
-    and (request.cost == 0
-      or request.cost <= before.left(owner, now)
-        and @meter(owner) == before.rule.budget.spend(before.meter(owner), request.cost, now))
+    and before.rule.budget.is_spent(before.meter(owner), request.cost, now, @meter(owner))
+    and (request.cost > 0 or @is_uncharged(before))
     and every other: Text { other == owner or @meter(other) == before.meter(other) }
 }
 

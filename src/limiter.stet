@@ -4,7 +4,7 @@ import ./rule { Rule }
 import ./units { Instant }
 import ./verdict { Request, Verdict }
 
-pub type Limiter { ledgers: List<Ledger> }
+pub type Limiter { pub readonly ledgers: List<Ledger> }
 
 // An enforced rule has no room to track another owner.
 pub data TooManyOwners {}

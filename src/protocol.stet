@@ -48,7 +48,13 @@ fn parse_stats(arguments: [[u8]]) -> Command? {
 
 fn parse_name(word: [u8]) -> Name? { Name.of(try word.utf8()) }
 
+// Whether a sender who gets this reply may go ahead.
+pub fn is_allowing(reply: Str) -> Bool { reply.starts_with("allow ") }
+
 pub fn verdict_reply(id: Name, verdict: Verdict) -> Text {
+  claim is_allowing(result) == verdict.is_allowed()
+  claim if verdict is :refuse(_, _, wait_ms) { result.ends_with(" wait_ms={wait_ms}\n") }
+
   match verdict {
     :unlimited => "allow {id} budget=- left=- wait_ms=0\n"
     :allow(budget, left) => "allow {id} budget={budget} left={left} wait_ms=0\n"
@@ -58,9 +64,15 @@ pub fn verdict_reply(id: Name, verdict: Verdict) -> Text {
 }
 
 pub fn counts_reply(id: Name, counts: Counts) -> Text {
+  claim not is_allowing(result)
+
   Counts { checked, over, over_but_allowed, untracked } = counts
   "counts {id} checked={checked} over={over} over_but_allowed={over_but_allowed} "
     + "untracked={untracked}\n"
 }
 
-pub fn error_reply(id: Name, problem: Problem) -> Text { "error {id} {problem.name}\n" }
+pub fn error_reply(id: Name, problem: Problem) -> Text {
+  claim not is_allowing(result)
+
+  "error {id} {problem.name}\n"
+}

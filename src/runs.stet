@@ -5,6 +5,10 @@
 // about, so service.tests shows for each that there are runs it is about.
 part of service
 
+import ./ledger { Ledger }
+import ./rule { Rule }
+import ./units { Units }
+
 pub data Arrival { datagram: List<u8>, at: Instant }
 
 // Whether the arrivals are all from `start` to `end`, and the clock never goes back.
@@ -19,6 +23,158 @@ fn Service.new_request(self, arrival: Arrival) -> (Name, Request)? {
   message = try protocol.parse(arrival.datagram)
   :check(request) = message.command else return none
   if @recent.find(message.id, arrival.at) is none { (message.id, request) } else { none }
+}
+
+// What a granted request takes from one owner's budget under a rule.
+fn cost_to(rule: Rule, owner: Str, grant: Request?) -> Units {
+  request = grant else return 0
+  if rule.applies_to(request) and rule.owner(request) == owner { request.cost } else { 0 }
+}
+
+// Whether each enforced budget has lost what was granted from it at `now`, and nothing else.
+spec fn is_step(before: Limiter, grant: Request?, now: Instant, after: Limiter) -> Bool {
+  after.ledgers.size == before.ledgers.size
+    and every i, ledger in before.ledgers { is_ledger_step(ledger, grant, now, after.ledgers[i]) }
+}
+
+spec fn is_ledger_step(before: Ledger, grant: Request?, now: Instant, after: Ledger) -> Bool {
+  rule = before.rule
+  after.rule == rule
+    and (rule.is_trial or every owner: Text {
+      rule.budget.is_step(before.meter(owner), cost_to(rule, owner, grant), now, after.meter(owner))
+    })
+}
+
+// Answers a datagram, and returns its request if that was new and the reply allowed it.
+fn Service.grant(edit self, arrival: Arrival) -> Request? {
+  claim is_step(old @limiter, result, arrival.at, @limiter)
+
+  new = @new_request(arrival)
+  reply = try @answer(arrival.datagram, arrival.at)
+  (id, request) = try new
+  prove if @recent.find(id, arrival.at) is some(kept) {
+    is_step(old @limiter, granted(request, kept.verdict), arrival.at, @limiter)
+  } by {
+    if @recent.find(id, arrival.at) is some(kept) {
+      a_decision_is_a_step(old self, self, id, request, kept.verdict, arrival.at)
+    }
+  }
+
+  if protocol.is_allowing(reply) { request } else { none }
+}
+
+spec fn granted(request: Request, verdict: Verdict) -> Request? {
+  if verdict.is_allowed() { request } else { none }
+}
+
+proof fn a_decision_is_a_step(
+  before: Service,
+  after: Service,
+  id: Name,
+  request: Request,
+  verdict: Verdict,
+  now: Instant,
+) {
+  require after.has_decided(before, id, request, verdict, now)
+
+  claim is_step(before.limiter, granted(request, verdict), now, after.limiter)
+
+  prove every swept: Limiter {
+    if swept.is_swept(before.limiter, now)
+        and after.limiter.has_settled(swept, request, verdict, now)
+        and after.limiter.has_recorded(swept, request, verdict, now) {
+      is_step(before.limiter, granted(request, verdict), now, after.limiter)
+    }
+  } by {
+    prove every i, ledger in before.limiter.ledgers {
+      is_ledger_step(ledger, granted(request, verdict), now, after.limiter.ledgers[i])
+    } by {
+      a_charge_is_a_step(ledger, swept.ledgers[i], after.limiter.ledgers[i], request, verdict, now)
+    }
+  }
+}
+
+proof fn a_charge_is_a_step(
+  before: Ledger,
+  swept: Ledger,
+  after: Ledger,
+  request: Request,
+  verdict: Verdict,
+  now: Instant,
+) {
+  require swept.is_swept(before, now) and after.rule == swept.rule
+  require swept.rule.is_trial
+    or if verdict.is_allowed() and swept.rule.applies_to(request) {
+      after.is_charged(swept, request, now)
+    } else {
+      after.is_uncharged(swept)
+    }
+
+  claim is_ledger_step(before, granted(request, verdict), now, after)
+}
+
+// Whether the grant took anything from an enforced budget that the request needs.
+fn competes(limiter: Limiter, grant: Request?, request: Request) -> Bool {
+  limiter.ledgers.any(ledger => {
+    rule = ledger.rule
+    not rule.is_trial and rule.applies_to(request) and cost_to(rule, rule.owner(request), grant) > 0
+  })
+}
+
+proof fn other_traffic_changes_no_wait(
+  before: Limiter,
+  grant: Request?,
+  now: Instant,
+  after: Limiter,
+  request: Request,
+  later: Instant,
+) {
+  require is_step(before, grant, now, after) and now <= later
+  require not competes(after, grant, request)
+
+  claim after.has_room_for(request, later) == before.has_room_for(request, later)
+
+  prove every i, ledger in before.ledgers {
+    ledger.rule.is_trial
+      or after.ledgers[i].has_room_for(request, later) == ledger.has_room_for(request, later)
+  }
+}
+
+// If nobody spends from a refused request's budgets meanwhile, then asking again with a new id is
+// allowed once the advised wait is over, and not before. The one exception is `busy`.
+pub fn wait_is_exact(
+  edit service: Service,
+  first: Arrival,
+  between: [Arrival],
+  retry: Arrival,
+) -> Bool? {
+  require is_in_order(first.at, between, retry.at)
+
+  claim result != false
+
+  (id, request) = try service.new_request(first)
+  refusal = service.answer(first.datagram, first.at)
+  verdict = try service.recent.find(id, first.at)?.verdict
+  holds(proof_only(refusal == protocol.verdict_reply(id, verdict)))
+  if verdict.is_allowed() { return none }
+  for arrival in between {
+    invariant service.limiter.has_room_for(request, retry.at)
+      == verdict.promises_room_after(retry.at - first.at)
+
+    spec before = service.limiter
+    grant = service.grant(arrival)
+    if competes(service.limiter, grant, request) { return none }
+    proof other_traffic_changes_no_wait(
+      before, grant, arrival.at, service.limiter, request, retry.at,
+    )
+  }
+
+  (retry_id, retried) = try service.new_request(retry)
+  if retried != request { return none }
+  reply = try service.answer(retry.datagram, retry.at)
+  if reply == protocol.error_reply(retry_id, :busy) { return none }
+  has_waited = verdict is :refuse(_, _, wait_ms) and retry.at - first.at >= wait_ms
+  protocol.is_allowing(reply) == has_waited
 }
 
 // A retransmission within the window gets the first reply, byte for byte, and costs nothing.

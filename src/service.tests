@@ -133,3 +133,12 @@ test "the proof about retransmissions covers a run with every kind of datagram" 
   first = arrival("check r1 ann red search {each(2, 4)}", 0)
   expect retransmission_is_free(edit service, first, other_traffic(), 2000) == true
 }
+
+test "the proof about waits covers a run with every kind of datagram" {
+  var service = service_with(hourly)
+  _ = service.ask("check r1 ann red search 2", 0)
+  cost = each(2, 4)
+  first = arrival("check r2 ann red search {cost}", 0)
+  retry = arrival("check r3 ann red search {cost}", each(3_599_999, 3_600_000))
+  expect wait_is_exact(edit service, first, other_traffic(), retry) == true
+}
