@@ -60,3 +60,50 @@ pub proof fn scheduled_budget_holds(
     scheduled_budget_holds(budget, schedule, next, now, attempts[1..])
   }
 }
+
+// Whether the budget may grant this much from `start` to `end`: its limit, and for a steady one
+// what that stretch earns. A scheduled one is only limited between resets.
+pub spec fn Budget.permits(self, spent: Int, start: Instant, end: Instant) -> Bool {
+  match @refill {
+    :steady(period) => spent * period <= @limit * (period + end - start)
+    :reset(schedule) => spent <= @limit or end >= schedule.next_reset(start)
+  }
+}
+
+// Whether it would still permit what was spent since `start`, if the meter were emptied `now`.
+pub spec fn Budget.covers(self, spent: Int, meter: Meter, start: Instant, now: Instant) -> Bool {
+  credit = @credit_at(meter, now)
+  match @refill {
+    :steady(period) => spent * period + credit <= @limit * (period + now - start)
+    :reset(schedule) => spent + credit <= @limit or now >= schedule.next_reset(start)
+  }
+}
+
+pub proof fn waiting_stays_covered(
+  budget: Budget,
+  spent: Int,
+  meter: Meter,
+  start: Instant,
+  now: Instant,
+  later: Instant,
+) {
+  require start <= now <= later
+  require budget.covers(spent, meter, start, now)
+
+  claim budget.covers(spent, meter, start, later) and budget.permits(spent, start, later)
+}
+
+pub proof fn a_step_stays_covered(
+  budget: Budget,
+  spent: Int,
+  before: Meter,
+  cost: Units,
+  after: Meter,
+  start: Instant,
+  now: Instant,
+) {
+  require budget.covers(spent, before, start, now)
+  require budget.is_step(before, cost, now, after)
+
+  claim budget.covers(spent + cost, after, start, now)
+}

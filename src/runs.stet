@@ -5,9 +5,10 @@
 // about, so service.tests shows for each that there are runs it is about.
 part of service
 
+import ./budget { a_step_stays_covered, waiting_stays_covered }
 import ./ledger { Ledger }
 import ./rule { Rule }
-import ./units { Units }
+import ./units { Units, max_units }
 
 pub data Arrival { datagram: List<u8>, at: Instant }
 
@@ -111,6 +112,45 @@ proof fn a_charge_is_a_step(
     }
 
   claim is_ledger_step(before, granted(request, verdict), now, after)
+}
+
+// Returns the total that a run's replies grant from one owner's budget under one enforced rule.
+// From any state, that's never more than the budget permits.
+pub fn nobody_overspends(
+  edit service: Service,
+  rule_index: Size,
+  owner: Str,
+  start: Instant,
+  arrivals: [Arrival],
+  end: Instant,
+) -> i128 {
+  require service.limiter.ledgers.get(rule_index) is some(ledger) and not ledger.rule.is_trial
+  require is_in_order(start, arrivals, end)
+
+  claim (old service).limiter.ledgers[rule_index].rule.budget.permits(result, start, end)
+
+  rule = copy service.limiter.ledgers[rule_index].rule
+  var spent: i128 = 0
+  spec var now = start
+  for i, arrival in arrivals {
+    invariant 0 <= spent <= i * max_units
+    invariant now == if i == 0 { start } else { arrivals[i - 1].at }
+    invariant service.limiter.ledgers.get(rule_index) is some(ledger)
+      and ledger.rule == rule
+      and rule.budget.covers(spent, ledger.meter(owner), start, now)
+
+    spec before = service.limiter.ledgers[rule_index].meter(owner)
+    cost = cost_to(rule, owner, service.grant(arrival))
+    spec after = service.limiter.ledgers[rule_index].meter(owner)
+    proof waiting_stays_covered(rule.budget, spent, before, start, now, arrival.at)
+    proof a_step_stays_covered(rule.budget, spent, before, cost, after, start, arrival.at)
+    spent += cost
+    spec now = arrival.at
+  }
+
+  spec last = service.limiter.ledgers[rule_index].meter(owner)
+  proof waiting_stays_covered(rule.budget, spent, last, start, now, end)
+  spent
 }
 
 // Whether the grant took anything from an enforced budget that the request needs.

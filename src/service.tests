@@ -142,3 +142,9 @@ test "the proof about waits covers a run with every kind of datagram" {
   retry = arrival("check r3 ann red search {cost}", each(3_599_999, 3_600_000))
   expect wait_is_exact(edit service, first, other_traffic(), retry) == true
 }
+
+test "the proof about overspending adds up what each owner was newly allowed" {
+  var service = service_with(hourly)
+  (owner, spent) = each(("ann", 2), ("bob", 3), ("cat", 0))
+  expect nobody_overspends(edit service, 0, owner, 0, other_traffic(), 100) == spent
+}
