@@ -52,6 +52,10 @@ pub fn Budget.spend(self, meter: Meter, cost: Units, now: Instant) -> Meter {
 
   claim @left(result, now) == @left(meter, now) - cost
 
+  // No part of a unit is lost, and the refill isn't put off.
+  claim @credit_at(result, now) == @credit_at(meter, now) - cost * @credit_per_unit()
+  claim if meter.since <= now { result.since <= now }
+
   Meter { credit: @credit_at(meter, now) - @credit_for(cost), since: max(meter.since, now) }
 }
 
@@ -92,6 +96,22 @@ pub proof fn waiting_never_hurts(budget: Budget, meter: Meter, now: Instant, lat
   claim budget.left(meter, now) <= budget.left(meter, later)
 }
 
+// A budget refills no slower than its rule says, and no faster.
+pub proof fn refills_on_time(budget: Budget, meter: Meter, now: Instant, later: Instant) {
+  require meter.since <= now <= later
+
+  claim if budget.refill is :steady(period) {
+    earned = budget.limit * (later - now)
+    budget.left(meter, later) == min((budget.credit_at(meter, now) + earned) / period, budget.limit)
+  }
+
+  claim if budget.refill is :reset(schedule) {
+    budget.left(meter, later)
+      == if later >= schedule.next_reset(now) { budget.limit } else { budget.left(meter, now) }
+  }
+}
+
 pub proof fn a_full_meter_stays_full(budget: Budget, now: Instant) {
   claim budget.left(budget.full_meter(), now) == budget.limit
+  claim budget.full_meter().since <= now
 }
