@@ -34,6 +34,23 @@ fn SteadyClock.now(self) -> Instant {
 // One task owns the state and answers one datagram at a time, so no two requests can interleave.
 // Returns true if it was canceled, and false if the socket failed.
 fn serve(socket: net.Socket, edit service: Service) -> Bool {
+  // Each answer uses a new reading of the clock, which is taken after its datagram came.
+  claim before Service.answer(_, _, now) {
+    last SteadyClock.now returned time
+      and now == time
+      and Service.answer.calls.size + 1 == SteadyClock.now.calls.size
+  }
+
+  claim before Udp.receive(_, _, _) { SteadyClock.now.calls.size == Service.answer.calls.size }
+
+  // What's sent is that datagram's answer, and it goes to whoever asked.
+  claim before Udp.reply(_, to, bytes) {
+    last Service.answer returned some(reply)
+      and bytes == reply.bytes
+      and last Udp.receive returned :ok(_, sender)
+      and to == sender
+  }
+
   clock = SteadyClock.new()
   var datagram = List<u8>()
   while not tasks.is_canceled() {
