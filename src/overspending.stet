@@ -18,6 +18,14 @@ spec fn Budget.granted(self, meter: Meter, start: Instant, attempts: [Attempt]) 
   cost + @granted(@spend(meter, cost, now), now, attempts[1..])
 }
 
+proof fn steady_earnings_are_bounded(budget: Budget, meter: Meter, start: Instant, delay: Size) {
+  require budget.refill is :steady(_)
+
+  claim if Instant.of(start + delay) is some(now) {
+    budget.credit_at(meter, now) <= budget.credit_at(meter, start) + budget.limit * delay
+  }
+}
+
 // In any stretch of time, a steady budget grants at most its limit and what that stretch earns.
 pub proof fn steady_budget_holds(
   budget: Budget,
@@ -36,6 +44,12 @@ pub proof fn steady_budget_holds(
     fits = attempt.cost <= budget.left(meter, now)
     next = if fits { budget.spend(meter, attempt.cost, now) } else { meter }
     steady_budget_holds(budget, period, next, now, attempts[1..])
+
+    // The delay earns no more than its share, and the attempt takes its cost from that.
+    steady_earnings_are_bounded(budget, meter, start, attempt.delay)
+    cost = if fits { attempt.cost } else { 0 }
+    prove budget.credit_at(next, now) + cost * period == budget.credit_at(meter, now)
+    prove spent == cost + budget.granted(next, now, attempts[1..])
   }
 }
 

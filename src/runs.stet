@@ -1,21 +1,21 @@
 // Proves the rules for a whole run of datagrams, whoever sends them and whatever they hold.
 //
 // The server never calls this code. Each proof feeds a run to `Service.answer`, as main does, and
-// looks at the replies. It returns whether the rule held, or none for a run that the rule isn't
-// about, so service.tests shows for each that there are runs it is about.
+// looks at the replies. One that returns a `Bool?` says whether its rule held, or none if the rule
+// isn't about that run. service.tests gives each a run that it is about.
 part of service
 
 import ./budget { a_step_stays_covered, waiting_stays_covered }
 import ./ledger { Ledger }
 import ./rule { Rule }
-import ./units { Units, max_units }
+import ./units { Units }
 
 pub data Arrival { datagram: List<u8>, at: Instant }
 
 // Whether the arrivals are all from `start` to `end`, and the clock never goes back.
 fn is_in_order(start: Instant, arrivals: [Arrival], end: Instant) -> Bool {
   start <= end
-    and (arrivals.all(arrival => start <= arrival.at <= end))
+    and arrivals.all(arrival => start <= arrival.at <= end)
     and every i in 1..arrivals.size { arrivals[i - 1].at <= arrivals[i].at }
 }
 
@@ -133,8 +133,9 @@ pub fn nobody_overspends(
   var spent: i128 = 0
   spec var now = start
   for i, arrival in arrivals {
-    invariant 0 <= spent <= i * max_units
     invariant now == if i == 0 { start } else { arrivals[i - 1].at }
+
+    // What has been granted and what's still in the meter are together within the budget.
     invariant service.limiter.ledgers.get(rule_index) is some(ledger)
       and ledger.rule == rule
       and rule.budget.covers(spent, ledger.meter(owner), start, now)
