@@ -8,6 +8,10 @@
   It belongs on a private network.
 - **Is a retry after the advised wait a retransmission?** Not here: it needs a new id. The same id
   gets the original refusal for as long as the retry window lasts.
+- **Is the advised wait enough when a table is full?** It's enough for the budgets, but the retry can
+  still get `busy`, even if nobody spent meanwhile: the table may have been full already, or the
+  refusal itself may hold the last place for a verdict. The other ways out are to forget something
+  early or to let memory grow without limit.
 - **What if no wait is enough?** A cost above a budget's whole limit is refused with the wait `never`.
 - **Which budget is the tightest?** For a refusal, the one with the longest wait. Otherwise, the one
   with the fewest units left.
@@ -33,7 +37,10 @@
   the same datagram is a new request.
 - A retransmitted refusal repeats the original wait, which by then is longer than it needs to be.
 - Errors aren't remembered, and neither they nor retransmissions are counted in `stats`.
-- A request can get `busy` even after its advised wait, if others have filled a table.
+- A request that's over a budget gets its refusal, and not `busy`, even if a rule is at `max_owners`.
+- An owner's place isn't freed the moment that their budget is full again. Each datagram that gets a
+  reply looks at four places in each rule, so a full rule may say `busy`, or count `untracked`, for up
+  to `max_owners` / 4 datagrams after a place could have been freed.
 - A datagram gets no reply if it's over 2,048 bytes, or doesn't begin with a command and a valid id.
 - The server reads the date once, at startup, and counts from there. Setting the machine's clock
   moves no reset until a restart.

@@ -12,7 +12,7 @@ pub data Rule {
   budget: Budget,
   actions: List<Name>? = none,  // With none, the rule covers every action.
   is_trial: Bool = false,  // A trial rule keeps budgets and counts, but has no say in a verdict.
-  max_owners: Capacity = default_capacity,  // How many may have a partly spent budget at once.
+  max_owners: Capacity = default_capacity,  // How many owners it may track at once.
 }
 
 pub fn Rule.applies_to(self, request: Request) -> Bool {
