@@ -106,7 +106,7 @@ pub spec fn Ledger.is_swept(self, before: Ledger, now: Instant) -> Bool {
   @rule == before.rule
     and @counts == before.counts
     and @has_dropped_only_full_meters(before, now)
-    and @has_advanced_sweep(before, now, sweep_batch)
+    and @has_advanced_sweep(before, now, steps: 4)  // README.md promises this pace.
 }
 
 spec fn Ledger.has_dropped_only_full_meters(self, before: Ledger, now: Instant) -> Bool {

@@ -13,6 +13,10 @@ import ./protocol
 import ./service { Service }
 import ./units { Instant }
 
+// The claims on `serve` cover every datagram that's sent.
+claim never uses Udp.reply except [serve]
+claim never uses Udp.send
+
 data Options is cli.Cli {
   listen: net.Address,  // where application servers send their datagrams
   rules: cli.File,      // the JSON file of rules
