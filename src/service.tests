@@ -101,6 +101,39 @@ test "a newcomer that's over a budget is told so, even when a rule is full" {
   expect service.ask("check r3 bob red search 3", 0) == "refuse r3 budget=team left=0 wait_ms=never"
 }
 
+// Twenty users fill the rule's table, and spend all of their team's budget. One of them has a full
+// budget again after a second, and the rest after two.
+fn with_twenty_owners(is_trial: Bool, first_to_refill: Int) -> Service {
+  file = `
+    {"rules": [
+      {"name": "user", "per": "user", "limit": 2, "refills_in": "2s", "max_owners": 20},
+      {"name": "team", "per": "team", "limit": 39, "refills_in": "39s"}
+    ]}
+    `
+  var service = service_with(file.replace(`"max_owners"`, "\"trial\": {is_trial}, \"max_owners\""))
+  for i in 0..20 {
+    cost = if i == first_to_refill { 1 } else { 2 }
+    expect service.ask("check r{i} user-{i} red search {cost}", 0).starts_with("allow")
+  }
+
+  service
+}
+
+test "a newcomer who waits as advised gets a place as soon as any budget is full again" {
+  var service = with_twenty_owners(is_trial: false, first_to_refill: each(0..20))
+  expect service.ask("check a1 ann red search 1", 0) == "refuse a1 budget=team left=0 wait_ms=1000"
+  expect service.ask("check b1 bob blue search 1", 999) == "error b1 busy"
+  expect service.ask("check a2 ann red search 1", 1000) == "allow a2 budget=team left=0 wait_ms=0"
+  expect service.ask("check b1 bob blue search 1", 1000) == "error b1 busy"
+}
+
+test "a trial rule tracks a newcomer as soon as any budget is full again" {
+  var service = with_twenty_owners(is_trial: true, first_to_refill: each(0..20))
+  for id in ["a1", "a2"] { _ = service.ask("check {id} ann blue search 2", 1000) }
+  expect service.ask("stats s1 user", 1000)
+    == "counts s1 checked=22 over=1 over_but_allowed=1 untracked=0"
+}
+
 test "no datagram stops the server" (command: Bool, rest: List<u8>, now: Instant) {
   var service = service_with(hourly)
   _ = service.answer(concat([if command { "check r1 " } else { "" }, rest]), now)
