@@ -71,6 +71,11 @@ pub spec fn Ledger.is_uncharged(self, before: Ledger) -> Bool { identical(@meter
 
 pub spec fn Ledger.is_at_capacity(self) -> Bool { @meters.size == @rule.max_owners }
 
+// Whether it tracks as many owners as it may, and can't forget any without giving them units back.
+pub spec fn Ledger.is_crowded_at(self, now: Instant) -> Bool {
+  @is_at_capacity() and every owner, _ in @meters { @left(owner, now) < @rule.budget.limit }
+}
+
 // Whether charging the request takes a new meter, and there's no place for one.
 pub spec fn Ledger.lacks_place_for(self, request: Request) -> Bool {
   needs_meter = @rule.applies_to(request) and request.cost > 0

@@ -86,6 +86,20 @@ pub fn Service.answer(edit self, datagram: [u8], now: Instant) -> Text? {
     }
   }
 
+  // An owner whose budget is full again never keeps a request from getting a verdict.
+  claim if protocol.parse(datagram) returns some(message) and message.command is :check(request) {
+    @recent.find(message.id, now) is not none
+      or (old @recent).is_full_at(now)
+      or any ledger in old @limiter.ledgers {
+        ledger.enforces(request) and ledger.is_crowded_at(now)
+      }
+  }
+
+  // Nor do they keep a trial rule from tracking one.
+  claim every i, ledger in old @limiter.ledgers {
+    @limiter.ledgers[i].counts.untracked == ledger.counts.untracked or ledger.is_crowded_at(now)
+  }
+
   message = try protocol.parse(datagram)
   @recent.forget_expired(now)
   @limiter.forget_full_meters(now)
