@@ -38,9 +38,6 @@
 - A retransmitted refusal repeats the original wait, which by then is longer than it needs to be.
 - Errors aren't remembered, and neither they nor retransmissions are counted in `stats`.
 - A request that's over a budget gets its refusal, and not `busy`, even if a rule is at `max_owners`.
-- An owner's place isn't freed the moment that their budget is full again. Each datagram that gets a
-  reply looks at four places in each rule, so a full rule may say `busy`, or count `untracked`, for up
-  to about `max_owners` / 4 datagrams after a place could have been freed.
 - A datagram gets no reply if it's over 2,048 bytes, or doesn't begin with a command and a valid id.
 - The server reads the date once, at startup, and counts from there. Setting the machine's clock
   moves no reset until a restart.

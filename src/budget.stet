@@ -90,6 +90,13 @@ pub fn Budget.wait_ms(self, meter: Meter, cost: Units, now: Instant) -> Int {
   }
 }
 
+// When the meter is full again, if nothing more is spent.
+pub fn Budget.full_at(self, meter: Meter) -> Int {
+  claim every at: Instant { (@left(meter, at) == @limit) == (at >= result) }
+
+  if @left(meter, 0) == @limit { 0 } else { @wait_ms(meter, @limit, 0) }
+}
+
 pub proof fn waiting_never_hurts(budget: Budget, meter: Meter, now: Instant, later: Instant) {
   require now <= later
 

@@ -1,10 +1,11 @@
 // What each owner has spent under one rule.
+import sorted { SortedMap }
 import ./budget { Meter }
 import ./rule { Rule }
 import ./units { Instant }
 import ./verdict { Request, Verdict }
 
-// How many meters one call of `forget_full_meters` looks at. It's more than a request adds.
+// The most that one call of `forget_full_meters` frees. It's more than a request adds.
 const sweep_batch = 4
 
 // Numbers of requests since the server started.
@@ -19,10 +20,14 @@ pub type Ledger {
   pub readonly rule: Rule,
   pub readonly counts: Counts = Counts {},
   meters: Map<Text, Meter> = Map(),  // An owner who isn't here has a full budget.
-  sweep_position: Size = 0,
+  by_full_at: SortedMap<(Int, Text), ()> = SortedMap.new(),  // The same owners, soonest full first.
 }
   claim @meters.size <= @rule.max_owners
-  claim @sweep_position <= @meters.size
+  claim @by_full_at.is_valid()
+  claim every owner, meter in @meters { @by_full_at.has((@rule.budget.full_at(meter), owner)) }
+  claim every entry in @by_full_at.entries() {
+    @meters.get(entry.key.1) is some(meter) and @rule.budget.full_at(meter) == entry.key.0
+  }
 
 pub fn Ledger.new(take rule: Rule) -> Ledger { Ledger { rule } }
 
@@ -73,7 +78,11 @@ pub spec fn Ledger.is_at_capacity(self) -> Bool { @meters.size == @rule.max_owne
 
 // Whether it tracks as many owners as it may, and can't forget any without giving them units back.
 pub spec fn Ledger.is_crowded_at(self, now: Instant) -> Bool {
-  @is_at_capacity() and every owner, _ in @meters { @left(owner, now) < @rule.budget.limit }
+  @is_at_capacity() and @has_no_full_meter(now)
+}
+
+spec fn Ledger.has_no_full_meter(self, now: Instant) -> Bool {
+  every owner, _ in @meters { @left(owner, now) < @rule.budget.limit }
 }
 
 // Whether charging the request takes a new meter, and there's no place for one.
@@ -106,12 +115,12 @@ pub spec fn Ledger.has_recorded(
     }
 }
 
-// Whether this is `before` after one sweep at `now`.
+// Whether this is `before` after one sweep at `now`, which frees a place if any can be freed.
 pub spec fn Ledger.is_swept(self, before: Ledger, now: Instant) -> Bool {
   @rule == before.rule
     and @counts == before.counts
     and @has_dropped_only_full_meters(before, now)
-    and @has_advanced_sweep(before, now, steps: 4)  // README.md promises this pace.
+    and (@meters.size < before.meters.size or before.has_no_full_meter(now))
 }
 
 spec fn Ledger.has_dropped_only_full_meters(self, before: Ledger, now: Instant) -> Bool {
@@ -119,21 +128,6 @@ spec fn Ledger.has_dropped_only_full_meters(self, before: Ledger, now: Instant) 
     @meters.get(owner) == before.meters.get(owner)
       or @meters.get(owner) is none and before.left(owner, now) == before.rule.budget.limit
   }
-}
-
-// Whether a place has been freed, or else the sweep is `steps` nearer to every meter that's full.
-spec fn Ledger.has_advanced_sweep(self, before: Ledger, now: Instant, steps: Int) -> Bool {
-  @meters.size < before.meters.size
-    or identical(@meters, before.meters) and every i, entry in @meters.entry_list() {
-      if @rule.budget.left(entry.value, now) == @rule.budget.limit {
-        @steps_to(i) == before.steps_to(i) - steps
-      }
-    }
-}
-
-// How many meters the sweep looks at before the one at `position`.
-spec fn Ledger.steps_to(self, position: Int) -> Int {
-  position - @sweep_position + if position < @sweep_position { @meters.size } else { 0 }
 }
 
 // Judges a request by this rule alone, without charging it.
@@ -186,12 +180,25 @@ pub fn Ledger.record(edit self, request: Request, now: Instant, was_allowed: Boo
     if @is_too_full_for(request) {
       @counts.untracked += 1
     } else {
-      @meters[owner] = @rule.budget.spend(meter, request.cost, now)
+      @set_meter(owner, @rule.budget.spend(meter, request.cost, now))
     }
   }
 }
 
-// Frees the next few meters that are full again. Repeated calls go round all of them.
+fn Ledger.set_meter(edit self, owner: Str, meter: Meter) {
+  require @meters.has(owner) or @meters.size < @rule.max_owners
+
+  full_at = @rule.budget.full_at(meter)
+  if @meters.put(owner, meter) is some(earlier) {
+    was_full_at = @rule.budget.full_at(earlier)
+    if was_full_at == full_at { return }  // That's usual for a scheduled budget.
+    _ = @by_full_at.remove((was_full_at, owner))
+  }
+
+  _ = @by_full_at.put((full_at, owner), ())
+}
+
+// Frees a few of the meters that are full again, if there are any.
 pub fn Ledger.forget_full_meters(edit self, now: Instant) {
   claim @is_swept(old self, now)
 
@@ -202,19 +209,18 @@ pub fn Ledger.forget_full_meters(edit self, now: Instant) {
     }
   }
 
-  for steps in 0..sweep_batch {
+  for freed in 0..sweep_batch {
     invariant @has_dropped_only_full_meters(old self, now)
-    invariant @has_advanced_sweep(old self, now, steps)
+    invariant @meters.size == old @meters.size - freed
+    invariant freed > 0 or identical(self, old self)
 
-    if @sweep_position >= @meters.size {
-      @sweep_position = 0
-      if @meters.is_empty() { return }
+    prove if @by_full_at.first() is some(first) {
+      every _, meter in @meters { first.key.0 <= @rule.budget.full_at(meter) }
     }
 
-    if @rule.budget.left(@meters.value_at(@sweep_position), now) == @rule.budget.limit {
-      @meters.swap_remove(@meters.key_at(@sweep_position))
-    } else {
-      @sweep_position += 1
-    }
+    (full_at, owner) = @by_full_at.first()?.key else return
+    if now < full_at { return }
+    @meters.swap_remove(owner)
+    _ = @by_full_at.pop_first()
   }
 }

@@ -15,7 +15,7 @@ test "the sweep frees every full meter, and keeps every other" {
   expect ledger.meters.is_empty()
 }
 
-test "a full table has a place after one round of the sweep, wherever that starts" {
+test "a full table has a place after one sweep, whichever budget is full again" {
   budget = Budget { limit: 2, refill: :steady(2000) }
   var ledger = Ledger.new(Rule { name: "user", per: :user, budget, max_owners: 21 })
   request = Request { user: "newcomer", team: "red", action: "search", cost: 1 }
@@ -27,6 +27,6 @@ test "a full table has a place after one round of the sweep, wherever that start
 
   for _ in 0..each(0..21) { ledger.forget_full_meters(999) }
   expect ledger.is_too_full_for(request)
-  for _ in 0..21.ceil_div(sweep_batch) { ledger.forget_full_meters(1000) }
+  ledger.forget_full_meters(1000)
   expect not ledger.is_too_full_for(request) and ledger.meters.size == 20
 }

@@ -8,9 +8,6 @@ type Small = Int where 0 <= it <= 5
 type Pick = Int where 0 <= it <= 1
 type Owner = Int where 0 <= it <= 2
 type Who = user | team | global
-
-// One sweep sees all of so small a table, so the model can free a place as soon as its budget is
-// full again. ledger.tests has larger tables.
 type FewOwners = Int where 1 <= it <= 2
 type FewVerdicts = Int where 1 <= it <= 8
 type ShortPeriod = Int where 1 <= it <= 20

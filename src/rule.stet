@@ -24,6 +24,8 @@ pub fn Rule.applies_to(self, request: Request) -> Bool {
 
 // Whose budget the request draws on.
 pub fn Rule.owner(self, request: Request) -> Str {
+  from request
+
   match @per {
     :user => request.user
     :team => request.team
