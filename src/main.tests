@@ -104,6 +104,17 @@ test "the server doesn't start with a bad or missing file of rules" {
   })
 }
 
+test "a mistake in the rules is reported in plain text, which says where it is" {
+  (right, wrong, message) = each(
+    (`"limit": 7`, `"limit": -7`, `"rules[1].limit": must be 0 to 1000000000000`),
+    (`"name": "exports"`, `"name": "user"`, "two rules are named user"),
+  )
+  file = rules.replace(right, wrong)
+  scenarios.run(main, autostart: false, settings: arguments, files: [("rules.json", file)], () => {
+    expect scenarios.run_command(arguments.join(" ")).stderr == "verdicts: rules.json: {message}\n"
+  })
+}
+
 test "a daily budget comes back at midnight in UTC" {
   with_server(() => {
     _ = ask("check r1 ann red export 7")
