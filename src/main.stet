@@ -7,6 +7,7 @@ import cli
 import io
 import net
 import serving
+import system
 import tasks
 import ./config
 import ./protocol
@@ -77,7 +78,7 @@ fn main() -> u8 {
   Options { listen, rules } = cli.read<Options>("verdicts")
   loaded = config.parse(io.read(rules.path())) catch e {
     return match e {
-      config.BadConfig(bad) => io.report(2, "verdicts: {rules}: {bad.reason}")
+      config.BadConfig(bad) => io.report(2, "verdicts: {rules}: {system.unquoted_line(bad.reason)}")
       io.Error(error) => io.report(2, "verdicts: {error}")
     }
   }
