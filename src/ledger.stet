@@ -23,6 +23,8 @@ pub type Ledger {
   by_full_at: SortedMap<(Int, Text), ()> = SortedMap.new(),  // The same owners, soonest full first.
 }
   claim @meters.size <= @rule.max_owners
+
+  // The order lists each meter once, by the time that it's really full.
   claim @by_full_at.is_valid()
   claim every owner, meter in @meters { @by_full_at.has((@rule.budget.full_at(meter), owner)) }
   claim every entry in @by_full_at.entries() {
@@ -214,6 +216,7 @@ pub fn Ledger.forget_full_meters(edit self, now: Instant) {
     invariant @meters.size == old @meters.size - freed
     invariant freed > 0 or identical(self, old self)
 
+    // No meter is full before the first in the order.
     prove if @by_full_at.first() is some(first) {
       every _, meter in @meters { first.key.0 <= @rule.budget.full_at(meter) }
     }
