@@ -61,6 +61,73 @@ test "with no room for another verdict, new requests wait and retransmissions do
   expect service.ask("check r2 ann red search 1", 2001) == "allow r2 budget=hourly left=1 wait_ms=0"
 }
 
+// Each user gets 10 units an hour, so a unit takes 360,000 ms to come back.
+fn ten_an_hour(max_remembered: Int) -> Text {
+  rule = `{"name": "u", "per": "user", "limit": 10, "refills_in": "1h"}`
+  "\{\"retry_window\": \"1m\", \"max_remembered\": {max_remembered}, \"rules\": [{rule}]}"
+}
+
+test "allowed verdicts and refusals fill their own places, and share one set of ids" {
+  var service = service_with(ten_an_hour(max_remembered: 3))
+  expect service.ask("check b1 bot t x 10", 0) == "allow b1 budget=u left=0 wait_ms=0"
+  expect service.ask("check b2 bot t x 1", 1) == "refuse b2 budget=u left=0 wait_ms=359999"
+  expect service.ask("check b3 bot t x 1", 2) == "refuse b3 budget=u left=0 wait_ms=359998"
+  expect service.ask("check a1 ann t x 1", 3) == "allow a1 budget=u left=9 wait_ms=0"
+
+  // The refusals fill up first.
+  expect service.ask("check b4 bot t x 1", 4) == "refuse b4 budget=u left=0 wait_ms=359996"
+  expect service.ask("check b5 bot t x 1", 5) == "error b5 busy"
+  expect service.ask("check a2 ann t x 1", 6) == "allow a2 budget=u left=8 wait_ms=0"
+  counts = "counts s1 checked=6 over=3 over_but_allowed=0 untracked=0"
+  expect service.ask("stats s1 u", 7) == counts
+
+  // Now both kinds are full.
+  expect service.ask("check a3 ann t x 1", 8) == "error a3 busy"
+  expect service.ask("check b2 bot t x 1", 9) == "refuse b2 budget=u left=0 wait_ms=359999"
+  expect service.ask("check a1 ann t x 1", 9) == "allow a1 budget=u left=9 wait_ms=0"
+  expect service.ask("check b2 ann t x 1", 9) == "error b2 id_in_use"
+  expect service.ask("check a1 bot t x 1", 9) == "error a1 id_in_use"
+  expect service.ask("stats s1 u", 9) == counts
+}
+
+test "a request that's over a budget is refused even while the allowed verdicts are full" {
+  var service = service_with(ten_an_hour(max_remembered: 1))
+  expect service.ask("check c1 ann t x 10", 0) == "allow c1 budget=u left=0 wait_ms=0"
+  expect service.ask("check c2 bob t x 0", 0) == "error c2 busy"
+  expect service.ask("check c3 ann t x 11", 0) == "refuse c3 budget=u left=0 wait_ms=never"
+  expect service.ask("check c4 ann t x 1", 0) == "error c4 busy"
+}
+
+test "a refusal doesn't take the place that its own retry needs" {
+  one_a_second = ten_an_hour(max_remembered: 2).replace("10", "1").replace("1h", "1s")
+  var service = service_with(one_a_second)
+  expect service.ask("check d1 ann t x 1", 0) == "allow d1 budget=u left=0 wait_ms=0"
+  expect service.ask("check d2 ann t x 1", 0) == "refuse d2 budget=u left=0 wait_ms=1000"
+  expect service.ask("check d3 ann t x 1", 1000) == "allow d3 budget=u left=0 wait_ms=0"
+}
+
+test "both kinds have room again after the window, and busy isn't remembered" {
+  var service = service_with(ten_an_hour(max_remembered: 1).replace("1m", "1s"))
+  expect service.ask("check e1 bot t x 10", 0) == "allow e1 budget=u left=0 wait_ms=0"
+  expect service.ask("check e2 bot t x 1", 0) == "refuse e2 budget=u left=0 wait_ms=360000"
+  expect service.ask("check e3 bot t x 1", 0) == "error e3 busy"
+  expect service.ask("check e4 ann t x 1", 0) == "error e4 busy"
+  expect service.ask("check e3 bot t x 1", 1100) == "refuse e3 budget=u left=0 wait_ms=358900"
+  expect service.ask("check e4 ann t x 1", 1100) == "allow e4 budget=u left=9 wait_ms=0"
+}
+
+test "a runaway caller's refusals shut nobody else out" {
+  var service = service_with(ten_an_hour(max_remembered: 1000))
+  expect service.ask("check b0 bot t x 10", 0) == "allow b0 budget=u left=0 wait_ms=0"
+  for i in 1..=5000 {
+    expect service.ask("check b{i} bot t x 1", 0)
+      == if i <= 1000 { "refuse b{i} budget=u left=0 wait_ms=360000" } else { "error b{i} busy" }
+    if i % 50 == 0 {
+      expect service.ask("check a{i} user-{i} t x 1", 0) == "allow a{i} budget=u left=9 wait_ms=0"
+    }
+  }
+}
+
 const one_owner = `"max_owners": 1, "limit"`
 
 test "with no room for another owner, a newcomer waits until a budget is full again" {
