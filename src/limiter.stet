@@ -34,6 +34,11 @@ pub spec fn Limiter.is_busy_for(self, request: Request, now: Instant) -> Bool {
     and any ledger in @ledgers { not ledger.rule.is_trial and ledger.lacks_place_for(request) }
 }
 
+// Whether an enforced rule that applies has all the owners that it may, and can forget none.
+pub spec fn Limiter.is_crowded_for(self, request: Request, now: Instant) -> Bool {
+  any ledger in @ledgers { ledger.enforces(request) and ledger.is_crowded_at(now) }
+}
+
 // Whether this is `before` with an allowed request charged to every enforced rule that applies, or
 // a refused one charged to no rule at all.
 pub spec fn Limiter.has_settled(

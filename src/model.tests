@@ -95,13 +95,24 @@ fn Model.is_crowded(self, index: Int, ask: Ask, now: Int) -> Bool {
   owners.size > max_owners
 }
 
+fn Model.fits(self, ask: Ask, now: Int) -> Bool {
+  for i, rule in @rules {
+    if rule.covers(ask) and not rule.trial and ask.cost > @left(i, ask, now) { return false }
+  }
+
+  true
+}
+
 fn Model.reply(edit self, id: Int, ask: Ask, now: Int) -> Text {
   in_window = @sent.filter(each => now - each.at <= window_ms)
   if in_window.first_where(each => each.id == id) is some(original) {
     return if original.ask == ask { original.reply } else { "error {id} id_in_use\n" }
   }
 
-  if @max_remembered == in_window.size { return "error {id} busy\n" }
+  // Allowed verdicts and refusals are counted apart.
+  fits = @fits(ask, now)
+  same_kind = in_window.count(each => each.reply.starts_with(if fits { "allow" } else { "refuse" }))
+  if @max_remembered == same_kind { return "error {id} busy\n" }
   reply = @decide(id, ask, now) else return "error {id} busy\n"
   @sent.push(Sent { id, ask, at: now, reply })
   reply
@@ -112,7 +123,7 @@ fn Model.decide(edit self, id: Int, ask: Ask, now: Int) -> Text? {
   covering = List.filled_by(@rules.size, i => i).filter(i => @rules[i].covers(ask))
   enforced = covering.filter(i => not @rules[i].trial)
   over = covering.filter(i => ask.cost > @left(i, ask, now))
-  is_allowed = not enforced.any(i => over.has(i))
+  is_allowed = @fits(ask, now)
   if is_allowed and enforced.any(i => @is_crowded(i, ask, now)) { return none }
   for i in covering {
     @tallies[i].checked += 1
@@ -236,8 +247,9 @@ test "every reply is the model's while the tables fill and empty" (
   seed: u32,
   periods: [ShortPeriod; 2],
   max_owners: [FewOwners; 4],
+  max_remembered: FewVerdicts,
 ) {
   var rules = mixed_rules(periods)
   for i in 0..4 { rules[i].max_owners = max_owners[i] }
-  compare_with_model(rules, 6, long_run(seed, owners: 3))
+  compare_with_model(rules, max_remembered, long_run(seed, owners: 3))
 }

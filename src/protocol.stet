@@ -51,8 +51,12 @@ fn parse_name(word: [u8]) -> Name? { Name.of(try word.utf8()) }
 // Whether a sender who gets this reply may go ahead.
 pub fn is_allowing(reply: Str) -> Bool { reply.starts_with("allow ") }
 
+// Whether this reply says that a request is over a budget.
+pub fn is_refusing(reply: Str) -> Bool { reply.starts_with("refuse ") }
+
 pub fn verdict_reply(id: Name, verdict: Verdict) -> Text {
   claim is_allowing(result) == verdict.is_allowed()
+  claim is_refusing(result) == not verdict.is_allowed()
   claim if verdict is :refuse(_, _, wait_ms) { result.ends_with(" wait_ms={wait_ms}\n") }
 
   match verdict {
@@ -64,7 +68,7 @@ pub fn verdict_reply(id: Name, verdict: Verdict) -> Text {
 }
 
 pub fn counts_reply(id: Name, counts: Counts) -> Text {
-  claim not is_allowing(result)
+  claim not is_allowing(result) and not is_refusing(result)
 
   Counts { checked, over, over_but_allowed, untracked } = counts
   "counts {id} checked={checked} over={over} over_but_allowed={over_but_allowed} "
@@ -72,7 +76,7 @@ pub fn counts_reply(id: Name, counts: Counts) -> Text {
 }
 
 pub fn error_reply(id: Name, problem: Problem) -> Text {
-  claim not is_allowing(result)
+  claim not is_allowing(result) and not is_refusing(result)
 
   "error {id} {problem.name}\n"
 }

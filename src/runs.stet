@@ -246,6 +246,38 @@ pub fn retransmission_is_free(
   again == reply
 }
 
+// Numbers of new requests, by the reply that they got.
+pub data Tally { allowed: Size = 0, refused: Size = 0 }
+
+// Starts a server, and returns how many verdicts it gave in the retry window before a new request.
+// Only those of the kind that the request needs can make it get `busy`, so no number of refusals
+// shuts out a request that fits its budgets.
+pub fn kinds_are_counted_apart(config: Config, earlier: [Arrival], last: Arrival) -> Tally? {
+  require is_in_order(0, earlier, last.at)
+
+  most = config.max_remembered
+  var service = Service.new(config), tally = Tally {}
+  for arrival in earlier {
+    new = service.new_request(arrival)
+    reply = service.answer(arrival.datagram, arrival.at) else continue
+    if new is none or last.at > arrival.at + config.retry_window { continue }
+    if protocol.is_allowing(reply) { tally.allowed += 1 }
+    if protocol.is_refusing(reply) { tally.refused += 1 }
+  }
+
+  holds(proof_only(tally.allowed <= most and tally.refused <= most))
+
+  (id, request) = try service.new_request(last)
+  spec limiter = service.limiter
+  is_busy = service.answer(last.datagram, last.at) == protocol.error_reply(id, :busy)
+  holds(proof_only(if limiter.has_room_for(request, last.at) {
+    is_busy == (tally.allowed == most) or is_busy and limiter.is_crowded_for(request, last.at)
+  } else {
+    is_busy == (tally.refused == most)
+  }))
+  tally
+}
+
 // States something that has to be true partway through a run.
 fn holds(fact: ProofOnly<Bool>) {
   proved require fact

@@ -90,9 +90,7 @@ pub fn Service.answer(edit self, datagram: [u8], now: Instant) -> Text? {
   claim if protocol.parse(datagram) returns some(message) and message.command is :check(request) {
     @recent.find(message.id, now) is not none
       or (old @recent).is_full_at(now)
-      or any ledger in old @limiter.ledgers {
-        ledger.enforces(request) and ledger.is_crowded_at(now)
-      }
+      or (old @limiter).is_crowded_for(request, now)
   }
 
   // Nor do they keep a trial rule from tracking one.

@@ -248,3 +248,10 @@ test "the proof about overspending adds up what each owner was newly allowed" {
   (owner, spent) = each(("ann", 2), ("bob", 3), ("cat", 0))
   expect nobody_overspends(edit service, 0, owner, 0, other_traffic(), 100) == spent
 }
+
+test "the proof about kinds counts the new verdicts that are still in their windows" {
+  (at, allowed, refused) = each((100, 3, 2), (2010, 3, 2), (2011, 2, 2), (2031, 1, 1), (2051, 0, 0))
+  last = arrival("check c1 cat red search {each(1, 4)}", at)
+  expect kinds_are_counted_apart(config.parse(hourly), other_traffic(), last)
+    == Tally { allowed, refused }
+}
