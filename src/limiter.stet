@@ -99,9 +99,14 @@ pub spec fn Limiter.is_swept(self, before: Limiter, now: Instant) -> Bool {
 }
 
 // Returns the tightest of the enforced rules' verdicts. In a tie, that's the earlier rule's.
-fn Limiter.verdict(self, request: Request, now: Instant) -> Verdict {
+pub fn Limiter.verdict(self, request: Request, now: Instant) -> Verdict {
+  // A request is allowed exactly when every enforced budget has room.
   claim result.is_allowed() == @has_room_for(request, now)
+
+  // The advised wait is enough, and no shorter one is.
   claim @keeps_promise(result, request, now)
+
+  // The verdict names the tightest budget, and never a trial's.
   claim @is_described_by(result, request, now)
 
   var tightest = Verdict.unlimited
@@ -118,12 +123,12 @@ fn Limiter.is_too_full_for(self, request: Request) -> Bool {
   @ledgers.any(ledger => not ledger.rule.is_trial and ledger.is_too_full_for(request))
 }
 
-// Judges a request, and charges it if it's allowed.
-pub fn Limiter.decide(edit self, request: Request, now: Instant) -> Verdict fails TooManyOwners {
-  // A request is allowed exactly when every enforced budget has room.
-  claim if succeeds { result.is_allowed() == (old self).has_room_for(request, now) }
+// Counts a request that has been judged, and charges it if it's allowed.
+pub fn Limiter.settle(edit self, request: Request, verdict: Verdict, now: Instant)
+    fails TooManyOwners {
+  proved require verdict.is_allowed() == @has_room_for(request, now)
 
-  // It's left undecided exactly when it needs a place that an enforced rule doesn't have.
+  // It's left unsettled exactly when it needs a place that an enforced rule doesn't have.
   claim fails == (old self).is_busy_for(request, now)
   claim if fails { identical(self, old self) }
 
@@ -138,22 +143,18 @@ pub fn Limiter.decide(edit self, request: Request, now: Instant) -> Verdict fail
   }
 
   // It's charged to all of its budgets or to none.
-  claim if succeeds { @has_settled(old self, request, result, now) }
+  claim if succeeds { @has_settled(old self, request, verdict, now) }
 
-  // After a refusal, the advised wait is enough, and no shorter one is.
-  claim if succeeds and not result.is_allowed() { @keeps_promise(result, request, now) }
-
-  // The verdict names the tightest budget, and never a trial's.
-  claim if succeeds { (old self).is_described_by(result, request, now) }
+  // A refusal's wait is still exact afterward.
+  claim if not verdict.is_allowed() and (old self).keeps_promise(verdict, request, now) {
+    @keeps_promise(verdict, request, now)
+  }
 
   // Every rule keeps its counts, and a trial rule keeps its budgets too.
-  claim if succeeds { @has_recorded(old self, request, result, now) }
+  claim if succeeds { @has_recorded(old self, request, verdict, now) }
 
-  verdict = @verdict(request, now)
   if verdict.is_allowed() and @is_too_full_for(request) { fail TooManyOwners {} }
   for edit ledger in @ledgers { ledger.record(request, now, verdict.is_allowed()) }
-
-  verdict
 }
 
 pub fn Limiter.forget_full_meters(edit self, now: Instant) {

@@ -10,6 +10,12 @@ fn search(user: Name, team: Name, cost: Units) -> Request {
   Request { user, team, action: "search", cost }
 }
 
+fn Limiter.decide(edit self, request: Request, now: Instant) -> Verdict {
+  verdict = @verdict(request, now)
+  @settle(request, verdict, now)
+  verdict
+}
+
 // Each of these earns one unit a second.
 fn three_scopes() -> Limiter {
   Limiter.new([

@@ -1,21 +1,32 @@
 const request = Request { user: "ann", team: "red", action: "search", cost: 1 }
+const refusal = Verdict.refuse("user", 0, 500)
 
 test "a verdict is found until the end of its window, and then its memory is freed" {
   var recent = Recent.new(100, 10)
-  recent.remember("r1", request, :unlimited, 1000)
+  verdict = each(Verdict.unlimited, refusal)
+  recent.remember("r1", request, verdict, 1000)
   recent.forget_expired(1100)
-  expect recent.find("r1", 1100)?.verdict == Verdict.unlimited
+  expect recent.find("r1", 1100)?.verdict == verdict
   expect recent.find("r2", 1100) is none
   expect recent.find("r1", 1101) is none
 
   recent.forget_expired(1101)
-  expect recent.answers.is_empty() and recent.expiries.is_empty()
+  expect recent.answers.is_empty() and recent.expiries.all(queue => queue.is_empty())
 }
 
 test "an id that's used again isn't forgotten along with its first use" {
   var recent = Recent.new(100, 10)
-  recent.remember("r1", request, :unlimited, 0)
-  recent.remember("r1", request, :allow("user", 1), 200)
+  recent.remember("r1", request, each(Verdict.unlimited, refusal), 0)
+  second = each(Verdict.allow("user", 1), Verdict.refuse_forever("user", 0))
+  recent.remember("r1", request, second, 200)
   recent.forget_expired(200)
-  expect recent.find("r1", 200)?.verdict == Verdict.allow("user", 1)
+  expect recent.find("r1", 200)?.verdict == second
+}
+
+test "a backlog of one kind doesn't delay freeing a place of the other" {
+  var recent = Recent.new(100, 40)
+  for i in 0..40 { recent.remember("r{i}", request, refusal, 0) }
+  for i in 0..40 { recent.remember("a{i}", request, :unlimited, 1) }
+  recent.forget_expired(102)
+  expect recent.has_room(:allowed) and recent.has_room(:refused)
 }

@@ -257,7 +257,12 @@ pub fn kinds_are_counted_apart(config: Config, earlier: [Arrival], last: Arrival
 
   most = config.max_remembered
   var service = Service.new(config), tally = Tally {}
-  for arrival in earlier {
+  for i, arrival in earlier {
+    invariant service.recent.window == config.retry_window and service.recent.capacity == most
+    invariant service.recent.is_in_order_at(if i == 0 { 0 } else { earlier[i - 1].at })
+    invariant tally.allowed == service.recent.taken_at(:allowed, last.at)
+    invariant tally.refused == service.recent.taken_at(:refused, last.at)
+
     new = service.new_request(arrival)
     reply = service.answer(arrival.datagram, arrival.at) else continue
     if new is none or last.at > arrival.at + config.retry_window { continue }
@@ -265,16 +270,17 @@ pub fn kinds_are_counted_apart(config: Config, earlier: [Arrival], last: Arrival
     if protocol.is_refusing(reply) { tally.refused += 1 }
   }
 
+  proof full_means_all_taken(service.recent, :allowed, last.at)
+  proof full_means_all_taken(service.recent, :refused, last.at)
   holds(proof_only(tally.allowed <= most and tally.refused <= most))
 
   (id, request) = try service.new_request(last)
   spec limiter = service.limiter
   is_busy = service.answer(last.datagram, last.at) == protocol.error_reply(id, :busy)
-  holds(proof_only(if limiter.has_room_for(request, last.at) {
-    is_busy == (tally.allowed == most) or is_busy and limiter.is_crowded_for(request, last.at)
-  } else {
-    is_busy == (tally.refused == most)
-  }))
+  spec fits = limiter.has_room_for(request, last.at)
+  spec is_full = most == if fits { tally.allowed } else { tally.refused }
+  spec is_crowded = fits and limiter.is_crowded_for(request, last.at)
+  holds(proof_only(is_busy == is_full or is_busy and is_crowded))
   tally
 }
 

@@ -4,9 +4,9 @@ part runs
 import ./config { Config }
 import ./limiter { Limiter, a_sweep_changes_no_verdict }
 import ./protocol { Problem }
-import ./recent { Recent }
+import ./recent { Recent, full_means_all_taken }
 import ./units { Instant, Name }
-import ./verdict { Request, Verdict }
+import ./verdict { Kind, Request, Verdict }
 
 pub type Service { limiter: Limiter, recent: Recent }
 
@@ -17,9 +17,14 @@ pub fn Service.new(config: Config) -> Service {
   }
 }
 
+// The kind of place that a new request's verdict needs.
+spec fn Service.kind_for(self, request: Request, now: Instant) -> Kind {
+  if @limiter.has_room_for(request, now) { :allowed } else { :refused }
+}
+
 // Whether a new request needs room in a table that has none.
 spec fn Service.is_busy_for(self, request: Request, now: Instant) -> Bool {
-  not @recent.has_room() or @limiter.is_busy_for(request, now)
+  not @recent.has_room(@kind_for(request, now)) or @limiter.is_busy_for(request, now)
 }
 
 // Whether this is `before` with nothing done to it but a sweep.
@@ -75,7 +80,8 @@ pub fn Service.answer(edit self, datagram: [u8], now: Instant) -> Text? {
       } else {
         @is_swept(old self, now)
           and result == protocol.error_reply(id, :busy)
-          and ((old @recent).is_full_at(now) or @limiter.is_busy_for(request, now))
+          and ((old @recent).is_full_at((old self).kind_for(request, now), now)
+            or @limiter.is_busy_for(request, now))
       }
       :stats(rule) => @is_swept(old self, now)
         and result == match @limiter.counts(rule) {
@@ -89,13 +95,25 @@ pub fn Service.answer(edit self, datagram: [u8], now: Instant) -> Text? {
   // An owner whose budget is full again never keeps a request from getting a verdict.
   claim if protocol.parse(datagram) returns some(message) and message.command is :check(request) {
     @recent.find(message.id, now) is not none
-      or (old @recent).is_full_at(now)
+      or (old @recent).is_full_at((old self).kind_for(request, now), now)
       or (old @limiter).is_crowded_for(request, now)
   }
 
   // Nor do they keep a trial rule from tracking one.
   claim every i, ledger in old @limiter.ledgers {
     @limiter.ledgers[i].counts.untracked == ledger.counts.untracked or ledger.is_crowded_at(now)
+  }
+
+  // Only a new request's verdict takes a place, which is of its own kind, and was free.
+  claim if protocol.parse(datagram) returns some(message) {
+    if message.command is :check(_)
+        and (old @recent).find(message.id, now) is none
+        and @recent.find(message.id, now) is some(new) {
+      @recent.has_taken(old @recent, new.verdict.kind(), now)
+        and not (old @recent).is_full_at(new.verdict.kind(), now)
+    } else {
+      @recent.has_taken(old @recent, none, now)
+    }
   }
 
   message = try protocol.parse(datagram)
@@ -156,7 +174,7 @@ fn Service.check(edit self, id: Name, request: Request, now: Instant) -> Verdict
 
   // A new verdict is remembered for exactly one window, and no other is touched.
   claim if succeeds and (old @recent).find(id, now) is none {
-    @recent.holds(id, request, result, now)
+    @recent.holds(id, request, result, now) and @recent.has_taken(old @recent, result.kind(), now)
   }
 
   claim @recent.agrees_with(old @recent, now, except_id: id)
@@ -170,9 +188,11 @@ fn Service.check(edit self, id: Name, request: Request, now: Instant) -> Verdict
     return answered.verdict
   }
 
+  verdict = @limiter.verdict(request, now)
+
   // Making room by forgetting a verdict early would charge its retransmission again.
-  if not @recent.has_room() { fail :busy }
-  verdict = @limiter.decide(request, now) catch _ { fail Problem.busy }
+  if not @recent.has_room(verdict.kind()) { fail :busy }
+  @limiter.settle(request, verdict, now) catch _ { fail Problem.busy }
   @recent.remember(id, request, verdict, now)
   verdict
 }

@@ -12,6 +12,13 @@ pub type Verdict =
 
 pub fn Verdict.is_allowed(self) -> Bool { self is :unlimited | :allow(_, _) }
 
+// The server remembers up to `max_remembered` verdicts of each kind.
+pub type Kind = allowed | refused
+
+pub fn Verdict.kind(self) -> Kind {
+  if @is_allowed() { :allowed } else { :refused }
+}
+
 // Of two refusals, the one with the longer wait is tighter. Of two that allow, it's the one with
 // less left.
 pub fn Verdict.is_tighter_than(self, other: Verdict) -> Bool { @tightness() > other.tightness() }
