@@ -96,6 +96,28 @@ test "twenty servers that ask at once get no more than the budget between them" 
   })
 }
 
+test "users who ask at the same time as a runaway caller are all allowed" {
+  file = rules.replace(`"rules"`, `"max_remembered": 5, "rules"`)
+  scenarios.run(main, settings: arguments, files: [("rules.json", file)], () => {
+    for i in 0..20 { udp_connect_to("app-{i}", 8090) }
+
+    // Every fourth request fits its budget, and the rest never could.
+    replies = simulate(only: [], () => {
+      tasks.map_index(20, i => {
+        request = if i % 4 == 3 { "user-{i} red search 1" } else { "bot red search 11" }
+        ask("check r{i} {request}", from: "app-{i}")
+      })
+    })
+
+    for i in 3..20 by 4 {
+      expect replies[i] == "allow r{i} budget=user left=9 wait_ms=0\n"
+    }
+
+    expect replies.count(reply => reply.starts_with("refuse")) == 5
+    expect replies.count(reply => reply.ends_with(" busy\n")) == 10
+  })
+}
+
 test "the server doesn't start with a bad or missing file of rules" {
   file = each("rules.json", "other.json")
   scenarios.run(main, autostart: false, settings: arguments, files: [(file, "[]")], () => {
