@@ -1,43 +1,37 @@
 # Notes
 
 ## Open questions about the spec
-- **Is the advised wait enough when a table is full?** The spec makes no exception, but the server
-  does: the retry can get `busy` even if nobody spent meanwhile. A rule may be at `max_owners`, or
-  refusals, including this one, may hold the last places for verdicts. Keeping the promise would take
-  a wait that also runs until there's a place, and a separate table for refusals.
-- **May one user's refusals shut everyone out?** Today they can, since each is remembered and all
-  callers share `max_remembered`. With a `retry_window` of `1m`, 17,000 refusals a second fill it, and
-  then every new request gets `busy`. The default window takes 200,000 a second. With a separate table
-  for refusals, only those who are over a budget would get `busy`, but it would take more memory.
-- **Should budgets survive a restart?** The spec doesn't ask for saved data, so there is none. A
-  restart refills every budget, even a monthly one, and forgets verdicts and counts. Rules are only
-  read at startup, so changing one has the same effect. SIGHUP doesn't reload them: it ends the server.
-- **Who may ask?** The spec names no sign-in, so anyone who can reach the port can spend any budget.
-  It belongs on a private network.
-- **Can two application servers use the same id?** Not here. If they do, within one window, the second
-  gets `id_in_use`, or if it asks the same thing, the first one's verdict at no cost. Counting the
-  sender's address as part of the id would stop that, but charge a retransmission from a new address.
-- **Does the retry window run while the server is stalled?** It does, since a datagram is timed when
-  it's read. A retransmission that's sent in time, but waits out the window in the socket, is charged
-  again. So set `retry_window` to cover the longest pause as well as the last retransmission.
-- **Should resets follow the machine's clock?** The server reads the date once, at startup, and counts
-  from there, so that setting the clock can't refill a budget or spoil a wait. But if the date was
-  wrong at startup, every reset is off by that much until a restart.
-- **Is a retry after the advised wait a retransmission?** Not here: it needs a new id. The same id
-  gets the original refusal for as long as the retry window lasts.
-- **What if no wait is enough?** A cost above a budget's whole limit is refused with the wait `never`.
-- **Which budget is the tightest?** For a refusal, the one with the longest wait. Otherwise, the one
-  with the fewest units left.
+None.
 
 ## Rules that must always hold
 1. Nobody gets more than a budget allows, and nobody is refused while all of their budgets have room.
 2. A request is charged to all of its budgets or to none, and never to anyone else's.
-3. A retransmission within the retry window gets the original verdict, and costs nothing more.
-4. Waiting the advised time is enough if nobody else spends meanwhile, and no shorter wait is. The one
-   exception is `busy`, which is the first question above.
+3. A retransmission within the retry window gets the original verdict, allowed or refused, and costs
+   nothing more.
+4. Waiting the advised time is enough if nobody else spends meanwhile, and no shorter wait is. A wait
+   speaks of budgets only: the retry can still get `busy` when the allowed verdicts or a rule's owners
+   really are full, but never because of refusals.
 5. A trial rule counts what it would have refused, and never blocks anyone.
 6. No datagram stops the server, and no flood makes it forget what was spent or answered.
 7. An owner whose budget is full again never keeps another from a place in that rule.
+8. No number of refusals, from anyone, makes a request that fits its budgets get `busy`.
+9. The server never remembers more than `max_remembered` verdicts of either kind.
+
+## Rules that the owner has settled
+- Allowed verdicts and refusals each have `max_remembered` places, and neither kind ever takes one
+  from the other. They share one set of ids.
+- A retry after the advised wait needs a new id, and ids must be unique across all application
+  servers. If two use the same one within a window, the second gets `id_in_use`, or if it asks the
+  same thing, the first one's verdict at no cost.
+- The retry window runs while the server is stalled, since a datagram is timed when it's read.
+- There is no sign-in, so anyone who can reach the port can spend any budget.
+- The date is read once, at startup. Setting the clock later changes nothing, and if the date was
+  wrong, every reset is off by that much until a restart.
+- A cost above a budget's whole limit is refused with the wait `never`.
+- For a refusal, the tightest budget is the one with the longest wait. Otherwise it's the one with the
+  fewest units left.
+- A restart refills every budget, even a monthly one, and forgets verdicts and counts. Rules are only
+  read at startup, and SIGHUP ends the server.
 
 ## Other rules that a user would notice
 - A tie for the tightest budget goes to the earlier rule in the file.
@@ -52,5 +46,8 @@
   the same datagram is a new request.
 - A retransmitted refusal repeats the original wait, which by then is longer than it needs to be.
 - Errors aren't remembered, and neither they nor retransmissions are counted in `stats`.
-- A request that's over a budget gets its refusal, and not `busy`, even if a rule is at `max_owners`.
+- A request that's over a budget gets `busy` only if the refusals are full, whoever filled them. It
+  gets its refusal even if the allowed verdicts are full, or a rule is at `max_owners`.
+- A retransmission gets its verdict, and a different request with its id gets `id_in_use`, however
+  full either kind is.
 - A datagram gets no reply if it's over 2,048 bytes, or doesn't begin with a command and a valid id.
