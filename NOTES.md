@@ -17,9 +17,12 @@ None.
 8. No number of refusals, from anyone, makes a request that fits its budgets get `busy`.
 9. The server never remembers more than `max_remembered` verdicts of either kind.
 
-## Rules that the owner has settled
+## Other rules that a user would notice
+The owner has settled these:
 - Allowed verdicts and refusals each have `max_remembered` places, and neither kind ever takes one
-  from the other. They share one set of ids.
+  from the other. So a request that's over a budget gets `busy` only if the refusals are full.
+- Both kinds share one set of ids. A retransmission gets its verdict, and a different request with its
+  id gets `id_in_use`, however full either kind is.
 - A retry after the advised wait needs a new id, and ids must be unique across all application
   servers. If two use the same one within a window, the second gets `id_in_use`, or if it asks the
   same thing, the first one's verdict at no cost.
@@ -33,7 +36,7 @@ None.
 - A restart refills every budget, even a monthly one, and forgets verdicts and counts. Rules are only
   read at startup, and SIGHUP ends the server.
 
-## Other rules that a user would notice
+And these are the program's own choices:
 - A tie for the tightest budget goes to the earlier rule in the file.
 - A budget starts full, and unused units never build up beyond its limit.
 - A week begins on Monday.
@@ -46,8 +49,5 @@ None.
   the same datagram is a new request.
 - A retransmitted refusal repeats the original wait, which by then is longer than it needs to be.
 - Errors aren't remembered, and neither they nor retransmissions are counted in `stats`.
-- A request that's over a budget gets `busy` only if the refusals are full, whoever filled them. It
-  gets its refusal even if the allowed verdicts are full, or a rule is at `max_owners`.
-- A retransmission gets its verdict, and a different request with its id gets `id_in_use`, however
-  full either kind is.
+- A request that's over a budget gets its refusal, and not `busy`, even if a rule is at `max_owners`.
 - A datagram gets no reply if it's over 2,048 bytes, or doesn't begin with a command and a valid id.
