@@ -10,12 +10,21 @@ None.
    nothing more.
 4. Waiting the advised time is enough if nobody else spends meanwhile, and no shorter wait is. A wait
    speaks of budgets only: the retry can still get `busy` when the allowed verdicts or a rule's owners
-   really are full, but never because of refusals.
+   really are full, but never because of refusals. It outlasts a change of rules, unless that alters
+   the request's enforced budgets.
 5. A trial rule counts what it would have refused, and never blocks anyone.
 6. No datagram stops the server, and no flood makes it forget what was spent or answered.
 7. An owner whose budget is full again never keeps another from a place in that rule.
 8. No number of refusals, from anyone, makes a request that fits its budgets get `busy`.
-9. The server never remembers more than `max_remembered` verdicts of either kind.
+9. No verdict gets a place while `max_remembered` of its kind are held, and no owner does while its
+   rule has `max_owners`. More are only ever held because one of those was lowered.
+10. With `--data`, a verdict is sent only once it would survive a kill or a power cut. No stop or crash
+    gives back what an allowed request spent, or charges a retransmission within its window again.
+11. Even a request that a crash left unanswered is charged to all of its budgets, with its verdict
+    remembered, or to none.
+12. The server never starts afresh over damaged data.
+13. A change of rules takes effect whole, between two requests, and never changes the budgets of a rule
+    that it leaves as it was.
 
 ## Other rules that a user would notice
 The owner has settled these:
@@ -29,12 +38,23 @@ The owner has settled these:
 - The retry window runs while the server is stalled, since a datagram is timed when it's read.
 - There is no sign-in, so anyone who can reach the port can spend any budget.
 - The date is read once, at startup. Setting the clock later changes nothing, and if the date was
-  wrong, every reset is off by that much until a restart.
+  wrong, every reset is off by that much until a restart. With `--data`, a date that's before the last
+  saved time is ignored, and the clock carries on from that time.
 - A cost above a budget's whole limit is refused with the wait `never`.
 - For a refusal, the tightest budget is the one with the longest wait. Otherwise it's the one with the
   fewest units left.
-- A restart refills every budget, even a monthly one, and forgets verdicts and counts. Rules are only
-  read at startup, and SIGHUP ends the server.
+- Without `--data`, a restart refills every budget, and forgets verdicts and counts. With it, the server
+  answers as if it had been idle meanwhile. Its folder's size follows what is held.
+- If the folder is unusable, damaged or in use, or saving fails, the server says why and exits with 1.
+  A last write that was cut short isn't damage.
+- SIGHUP reads the rules again, and a bad or missing file changes nothing. Starting on saved data with
+  other rules makes the same change.
+- A rule with the same `name` and `per` keeps its counts and what each owner has used, trial or not. An
+  added rule starts full, and a removed one is forgotten.
+- If a kept rule's limit or refill changes, each owner has the new limit less what they had used,
+  rounded up, or 0. It comes back by the new refill, counted from the change. A scheduled budget
+  remembers use beyond its limit until its reset, and a steady one doesn't.
+- A remembered verdict keeps its reply and the window that it was given with, whatever changes.
 
 And these are the program's own choices:
 - A tie for the tightest budget goes to the earlier rule in the file.
