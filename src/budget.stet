@@ -15,8 +15,9 @@ pub data Budget { limit: Units, refill: Refill }
 
 type Credit = i128 where 0 <= it <= i128(max_units) * 366 * day_ms
 
-// What one user, team or the whole service had left of a Budget when it last spent.
-pub type Meter { credit: Credit, since: Instant }
+// What one user, team or the whole service had used of a Budget when it last spent. That can be
+// more than the limit, if the limit has been lowered.
+pub type Meter { used: Credit, since: Instant }
 
 fn Budget.credit_per_unit(self) -> Period {
   match @refill {
@@ -27,16 +28,37 @@ fn Budget.credit_per_unit(self) -> Period {
 
 fn Budget.credit_for(self, units: Units) -> Credit { i128(units) * @credit_per_unit() }
 
-pub fn Budget.full_meter(self) -> Meter { Meter { credit: @credit_for(@limit), since: 0 } }
+pub fn Budget.full_meter(self) -> Meter { Meter { used: 0, since: 0 } }
+
+// What hasn't come back by `now`. Only a scheduled budget can be in debt beyond its limit.
+fn Budget.used_at(self, meter: Meter, now: Instant) -> Credit {
+  match @refill {
+    :steady(_) => {
+      earned = i128(max(now - meter.since, 0)) * @limit
+      max(min(meter.used, @credit_for(@limit)) - earned, 0)
+    }
+    :reset(schedule) => if now >= schedule.next_reset(meter.since) { 0 } else { meter.used }
+  }
+}
 
 fn Budget.credit_at(self, meter: Meter, now: Instant) -> Credit {
-  full = @credit_for(@limit)
-  earned = match @refill {
-    :steady(_) => i128(max(now - meter.since, 0)) * @limit
-    :reset(schedule) => if now >= schedule.next_reset(meter.since) { full } else { 0 }
-  }
+  max(@credit_for(@limit) - @used_at(meter, now), 0)
+}
 
-  min(meter.credit + earned, full)
+// How many units are still used at `now`, rounded up.
+pub fn Budget.used(self, meter: Meter, now: Instant) -> Credit {
+  claim @left(meter, now) == max(@limit - result, 0)
+
+  (@used_at(meter, now) + @credit_per_unit() - 1) / @credit_per_unit()
+}
+
+// Whether all that was used has come back, so that the meter can be forgotten. Under a limit of 0,
+// that's more than having the whole limit left.
+pub fn Budget.is_full(self, meter: Meter, now: Instant) -> Bool {
+  claim result == (@used(meter, now) == 0)
+  claim @limit == 0 or result == (@left(meter, now) == @limit)
+
+  @used_at(meter, now) == 0
 }
 
 // How many whole units can be spent at `now`.
@@ -56,14 +78,14 @@ pub fn Budget.spend(self, meter: Meter, cost: Units, now: Instant) -> Meter {
   claim @credit_at(result, now) == @credit_at(meter, now) - cost * @credit_per_unit()
   claim if meter.since <= now { result.since <= now }
 
-  Meter { credit: @credit_at(meter, now) - @credit_for(cost), since: max(meter.since, now) }
+  Meter { used: @used_at(meter, now) + @credit_for(cost), since: max(meter.since, now) }
 }
 
 // Whether `after` is what a datagram at `now` makes of `before` by spending `cost`, which may be 0.
 // A meter that's full again may first be swapped for a new one.
 pub spec fn Budget.is_step(self, before: Meter, cost: Units, now: Instant, after: Meter) -> Bool {
   @is_spent(before, cost, now, after)
-    or @left(before, now) == @limit and @is_spent(@full_meter(), cost, now, after)
+    or @is_full(before, now) and @is_spent(@full_meter(), cost, now, after)
 }
 
 pub spec fn Budget.is_spent(self, before: Meter, cost: Units, now: Instant, after: Meter) -> Bool {
@@ -81,20 +103,76 @@ pub fn Budget.wait_ms(self, meter: Meter, cost: Units, now: Instant) -> Int {
     if later >= now { (cost <= @left(meter, later)) == (later >= now + result) }
   }
 
-  match @refill {
-    :steady(_) => {
-      missing = @credit_for(cost) - meter.credit
-      meter.since + Int((missing + @limit - 1) / @limit) - now
-    }
-    :reset(schedule) => schedule.next_reset(meter.since) - now
-  }
+  @time_when(meter, uses_only: @limit - cost) - now
 }
 
 // When the meter is full again, if nothing more is spent.
 pub fn Budget.full_at(self, meter: Meter) -> Int {
-  claim every at: Instant { (@left(meter, at) == @limit) == (at >= result) }
+  claim every at: Instant { @is_full(meter, at) == (at >= result) }
 
-  if @left(meter, 0) == @limit { 0 } else { @wait_ms(meter, @limit, 0) }
+  if @is_full(meter, 0) { 0 } else { @time_when(meter, uses_only: 0) }
+}
+
+// When a meter that has used more than this many units no longer has.
+fn Budget.time_when(self, meter: Meter, uses_only: Units) -> Int {
+  require @used_at(meter, meter.since) > @credit_for(uses_only)
+
+  match @refill {
+    :steady(_) => {
+      missing = @used_at(meter, meter.since) - @credit_for(uses_only)
+      meter.since + Int((missing + @limit - 1) / @limit)
+    }
+    :reset(schedule) => schedule.next_reset(meter.since)
+  }
+}
+
+// Returns this budget's meter for an owner who had `meter` under an `earlier` budget until `now`.
+pub fn Budget.carry_over(self, earlier: Budget, meter: Meter, now: Instant) -> Meter {
+  claim @is_carried_over(result, earlier, meter, now)
+
+  used = earlier.used(meter, now)
+  match @refill {
+    :steady(period) => Meter { used: min(used, i128(@limit)) * period, since: now }
+    :reset(_) => Meter { used, since: now }
+  }
+}
+
+// Whether `after` has the new limit less the whole units that were used, or 0, and gets those back
+// by the new refill, counted from `now`. A scheduled budget remembers them all until its reset.
+pub spec fn Budget.is_carried_over(
+  self,
+  after: Meter,
+  earlier: Budget,
+  before: Meter,
+  now: Instant,
+) -> Bool {
+  used = earlier.used(before, now)
+  left = max(@limit - used, 0)
+  @left(after, now) == left and every later: Instant {
+    if later >= now {
+      match @refill {
+        :steady(period) =>
+          @left(after, later) == min(left + @limit * (later - now) / period, @limit)
+        :reset(schedule) => @used(after, later)
+          == if later >= schedule.next_reset(now) { 0 } else { used }
+      }
+    }
+  }
+}
+
+// Lowering a scheduled limit, even to 0, and raising it again before the reset gives nothing away.
+pub proof fn a_lower_limit_forgives_nothing(
+  budget: Budget,
+  lower_limit: Units,
+  meter: Meter,
+  now: Instant,
+  later: Instant,
+) {
+  require budget.refill is :reset(schedule) and now <= later < schedule.next_reset(now)
+
+  spec lowered = Budget { ..budget, limit: lower_limit }
+  spec raised = budget.carry_over(lowered, lowered.carry_over(budget, meter, now), later)
+  claim budget.left(raised, later) == budget.left(meter, now)
 }
 
 pub proof fn waiting_never_hurts(budget: Budget, meter: Meter, now: Instant, later: Instant) {

@@ -40,3 +40,34 @@ test "a scheduled budget comes back all at once, and nothing carries over" {
   expect times.map(now => budget.left(meter, now)) == [2, 2, 5, 5]
   expect budget.wait_ms(meter, 3, 100_000) == 20_000
 }
+
+test "under a new limit, what was used is rounded up, and comes back by the new refill" {
+  // At 5400, 1.2 of the 3 units have come back.
+  slower = Budget { limit: 10, refill: :steady(10_000) }
+  meter = slower.carry_over(three_a_second, three_a_second.emptied_at(5000), 5400)
+  times: List<Instant> = [5400, 6399, 6400, 7400, 99_000]
+  expect times.map(now => slower.left(meter, now)) == [8, 8, 9, 10, 10]
+}
+
+test "a steady budget that has used more than its new limit is simply empty" {
+  lower = Budget { limit: 1, refill: :steady(1000) }
+  meter = lower.carry_over(three_a_second, three_a_second.emptied_at(5000), 5000)
+  expect lower.left(meter, 5000) == 0 and lower.wait_ms(meter, 1, 5000) == 1000
+  expect three_a_second.left(three_a_second.carry_over(lower, meter, 5000), 5000) == 2
+}
+
+test "a scheduled budget remembers all that was used until its reset, even under a limit of 0" {
+  budget = Budget { limit: 100, refill: :reset(:minute) }
+  lower = Budget { ..budget, limit: each(0, 50) }
+  meter = lower.carry_over(budget, budget.spend(budget.full_meter(), 80, 1000), 2000)
+  expect lower.left(meter, 59_999) == 0 and lower.full_at(meter) == 60_000
+  expect budget.left(budget.carry_over(lower, meter, 59_999), 59_999) == 20
+  expect budget.left(budget.carry_over(lower, meter, 60_000), 60_000) == 100
+}
+
+test "the most that can be used carries over between the longest refill and a schedule" {
+  steady = Budget { limit: max_units, refill: :steady(366 * day_ms) }
+  daily = Budget { limit: 1, refill: :reset(:day) }
+  meter = daily.carry_over(steady, steady.emptied_at(0), 0)
+  expect steady.wait_ms(steady.carry_over(daily, meter, 1), max_units, 1) == 366 * day_ms
+}

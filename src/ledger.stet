@@ -84,7 +84,7 @@ pub spec fn Ledger.is_crowded_at(self, now: Instant) -> Bool {
 }
 
 spec fn Ledger.has_no_full_meter(self, now: Instant) -> Bool {
-  every owner, _ in @meters { @left(owner, now) < @rule.budget.limit }
+  every _, meter in @meters { not @rule.budget.is_full(meter, now) }
 }
 
 // Whether charging the request takes a new meter, and there's no place for one.
@@ -128,7 +128,7 @@ pub spec fn Ledger.is_swept(self, before: Ledger, now: Instant) -> Bool {
 spec fn Ledger.has_dropped_only_full_meters(self, before: Ledger, now: Instant) -> Bool {
   @meters.size <= before.meters.size and every owner: Text {
     @meters.get(owner) == before.meters.get(owner)
-      or @meters.get(owner) is none and before.left(owner, now) == before.rule.budget.limit
+      or @meters.get(owner) is none and before.rule.budget.is_full(before.meter(owner), now)
   }
 }
 
