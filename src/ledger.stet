@@ -5,10 +5,11 @@ import ./rule { Rule }
 import ./units { Instant }
 import ./verdict { Request, Verdict }
 
-// The most that one call of `forget_full_meters` frees. It's more than a request adds.
+// The most that one call of `forget_full_meters` frees once there's a place. It's more than a
+// request adds.
 const sweep_batch = 4
 
-// Numbers of requests since the server started.
+// Numbers of requests since the rule was added.
 pub data Counts {
   checked: Int = 0,           // The rule applied.
   over: Int = 0,              // The rule had no room, so it refused or would have.
@@ -22,7 +23,10 @@ pub type Ledger {
   meters: Map<Text, Meter> = Map(),  // An owner who isn't here has a full budget.
   by_full_at: SortedMap<(Int, Text), ()> = SortedMap.new(),  // The same owners, soonest full first.
 }
-  claim @meters.size <= @rule.max_owners
+  // Only a lower `max_owners` can leave it with more owners than that.
+  claim every method except [change_rule] {
+    @rule == old @rule and @meters.size <= max(old @meters.size, @rule.max_owners)
+  }
 
   // The order lists each meter once, by the time that it's really full.
   claim @by_full_at.is_valid()
@@ -31,7 +35,15 @@ pub type Ledger {
     @meters.get(entry.key.1) is some(meter) and @rule.budget.full_at(meter) == entry.key.0
   }
 
-pub fn Ledger.new(take rule: Rule) -> Ledger { Ledger { rule } }
+pub fn Ledger.new(take rule: Rule) -> Ledger {
+  claim result.is_new(rule)
+
+  Ledger { rule }
+}
+
+pub spec fn Ledger.is_new(self, rule: Rule) -> Bool {
+  @rule == rule and @counts == Counts {} and @meters.size == 0
+}
 
 pub fn Ledger.meter(self, owner: Str) -> Meter { @meters.get(owner) else @rule.budget.full_meter() }
 
@@ -76,15 +88,15 @@ pub spec fn Ledger.is_charged(self, before: Ledger, request: Request, now: Insta
 
 pub spec fn Ledger.is_uncharged(self, before: Ledger) -> Bool { identical(@meters, before.meters) }
 
-pub spec fn Ledger.is_at_capacity(self) -> Bool { @meters.size == @rule.max_owners }
+pub spec fn Ledger.is_at_capacity(self) -> Bool { @meters.size >= @rule.max_owners }
 
-// Whether it tracks as many owners as it may, and can't forget any without giving them units back.
+// Whether `max_owners` owners or more can't be forgotten without giving them units back.
 pub spec fn Ledger.is_crowded_at(self, now: Instant) -> Bool {
-  @is_at_capacity() and @has_no_full_meter(now)
+  @owners_partway(now) >= @rule.max_owners
 }
 
-spec fn Ledger.has_no_full_meter(self, now: Instant) -> Bool {
-  every _, meter in @meters { not @rule.budget.is_full(meter, now) }
+spec fn Ledger.owners_partway(self, now: Instant) -> Int {
+  @meters.values().count(meter => not @rule.budget.is_full(meter, now))
 }
 
 // Whether charging the request takes a new meter, and there's no place for one.
@@ -122,7 +134,7 @@ pub spec fn Ledger.is_swept(self, before: Ledger, now: Instant) -> Bool {
   @rule == before.rule
     and @counts == before.counts
     and @has_dropped_only_full_meters(before, now)
-    and (@meters.size < before.meters.size or before.has_no_full_meter(now))
+    and @is_at_capacity() == before.is_crowded_at(now)
 }
 
 spec fn Ledger.has_dropped_only_full_meters(self, before: Ledger, now: Instant) -> Bool {
@@ -200,7 +212,8 @@ fn Ledger.set_meter(edit self, owner: Str, meter: Meter) {
   _ = @by_full_at.put((full_at, owner), ())
 }
 
-// Frees a few of the meters that are full again, if there are any.
+// Frees a few of the meters that are full again, if there are any. After `max_owners` was lowered,
+// it frees as many as it takes to make a place.
 pub fn Ledger.forget_full_meters(edit self, now: Instant) {
   claim @is_swept(old self, now)
 
@@ -211,10 +224,10 @@ pub fn Ledger.forget_full_meters(edit self, now: Instant) {
     }
   }
 
-  for freed in 0..sweep_batch {
+  size_before = @meters.size
+  while size_before - @meters.size < sweep_batch or @meters.size >= @rule.max_owners {
     invariant @has_dropped_only_full_meters(old self, now)
-    invariant @meters.size == old @meters.size - freed
-    invariant freed > 0 or identical(self, old self)
+    invariant @owners_partway(now) == (old self).owners_partway(now)
 
     // No meter is full before the first in the order.
     prove if @by_full_at.first() is some(first) {
@@ -225,5 +238,30 @@ pub fn Ledger.forget_full_meters(edit self, now: Instant) {
     if now < full_at { return }
     @meters.swap_remove(owner)
     _ = @by_full_at.pop_first()
+  }
+}
+
+// Whether this is `before` under a new version of its rule, with nothing forgotten.
+pub spec fn Ledger.is_carried_over(self, before: Ledger, now: Instant) -> Bool {
+  @counts == before.counts
+    and if @rule.budget == before.rule.budget {
+      @is_uncharged(before)
+    } else {
+      every owner: Text {
+        @rule.budget.is_carried_over(@meter(owner), before.rule.budget, before.meter(owner), now)
+      }
+    }
+}
+
+pub fn Ledger.change_rule(edit self, rule: Rule, now: Instant) {
+  claim @rule == rule and @is_carried_over(old self, now)
+
+  earlier = @rule.budget
+  @rule = rule
+  if rule.budget == earlier { return }
+  @by_full_at.clear()
+  for owner, edit meter in @meters {
+    meter = rule.budget.carry_over(earlier, meter, now)
+    _ = @by_full_at.put((rule.budget.full_at(meter), owner), ())
   }
 }

@@ -9,6 +9,9 @@ pub type Limiter { pub readonly ledgers: List<Ledger> }
 // An enforced rule has no room to track another owner.
 pub data TooManyOwners {}
 
+// Numbers of rules.
+pub data Changes { kept: Int, added: Int, removed: Int }
+
 pub fn Limiter.new(rules: [Rule]) -> Limiter {
   Limiter { ledgers: rules.map(rule => Ledger.new(rule)) }
 }
@@ -188,6 +191,43 @@ pub proof fn a_sweep_changes_no_verdict(
     ledger.is_described_by(verdict, request, now)
       == swept.ledgers[i].is_described_by(verdict, request, now)
   }
+}
+
+// Whether this is `before` under new rules. A rule that it had keeps its counts and spending, and
+// any other starts afresh.
+pub spec fn Limiter.has_changed(self, before: Limiter, rules: [Rule], now: Instant) -> Bool {
+  @ledgers.size == rules.size and every i, rule in rules {
+    @ledgers[i].rule == rule and match before.position_of(rule) {
+      some(j) => @ledgers[i].is_carried_over(before.ledgers[j], now)
+      none => @ledgers[i].is_new(rule)
+    }
+  }
+}
+
+fn Limiter.position_of(self, rule: Rule) -> Int? {
+  @ledgers.find_where(ledger => rule.continues(ledger.rule))
+}
+
+pub spec fn have_distinct_names(rules: [Rule]) -> Bool {
+  every j, rule in rules {
+    every i in 0..j { rules[i].name != rule.name }
+  }
+}
+
+pub fn Limiter.change_rules(edit self, rules: [Rule], now: Instant) -> Changes {
+  claim if have_distinct_names(rules) { @has_changed(old self, rules, now) }
+
+  var next = Limiter.new(rules), kept = 0
+  for i, rule in rules {
+    j = @position_of(rule) else continue
+    next.ledgers[i] = replace(edit @ledgers[j], Ledger.new(@ledgers[j].rule))
+    next.ledgers[i].change_rule(rule, now)
+    kept += 1
+  }
+
+  changes = Changes { kept, added: rules.size - kept, removed: @ledgers.size - kept }
+  self = next
+  changes
 }
 
 pub fn Limiter.counts(self, rule_name: Str) -> Counts? {

@@ -100,3 +100,30 @@ test "a trial budget isn't charged for what it would refuse, or what another rul
   _ = limiter.decide(search("ann", "blue", 3), 0)
   expect limiter.counts("trial") == Counts { checked: 3, over: 1, over_but_allowed: 1 }
 }
+
+test "a rule is kept by its name and scope, wherever it moves in the file" {
+  var limiter = three_scopes()
+  _ = limiter.decide(search("ann", "red", 4), 0)
+  rules = [
+    steady("new", :user, 9, 9000),
+    steady("team", :team, 7, 7000),
+    steady("user", :team, 5, 5000),
+  ]
+  expect limiter.change_rules(rules, 0) == Changes { kept: 1, added: 2, removed: 2 }
+  expect limiter.counts("team") == Counts { checked: 1 }
+  expect limiter.counts("user") == Counts {} and limiter.counts("global") is none
+  expect limiter.decide(search("ann", "red", 0), 0) == :allow("team", 3)
+
+  // A removed rule is forgotten, even if it comes back.
+  _ = limiter.change_rules([steady("user", :user, 5, 5000)], 0)
+  expect limiter.decide(search("ann", "red", 0), 0) == :allow("user", 5)
+}
+
+test "a budget that's unchanged keeps its part of a unit, and any other loses it" {
+  var limiter = Limiter.new([Rule { ..steady("user", :user, 5, 5000), is_trial: true }])
+  _ = limiter.decide(search("ann", "red", 5), 0)
+  (limit, wait_ms) = each((5, 100), (4, 1000))
+  rule = Rule { ..steady("user", :user, limit, limit * 1000), actions: ["search"], max_owners: 1 }
+  _ = limiter.change_rules([rule], 900)
+  expect limiter.decide(search("ann", "red", 1), 900) == :refuse("user", 0, wait_ms)
+}
