@@ -1,64 +1,58 @@
 // The verdicts of the last retry window, by request id. Allowed verdicts and refusals share one set
 // of ids, but each kind has its own places.
+import ./places { Expiry, Places }
 import ./units { Capacity, Instant, Name, Period }
 import ./verdict { Kind, Request, Verdict }
 
-// The most of each kind that one call of `forget_expired` removes. It's more than a request adds,
-// and few enough that the first request after a busy spell isn't held up.
+// The most of each kind that one call of `forget_expired` removes once there's a place. It's more
+// than a request adds, and few enough that the first request after a busy spell isn't held up.
 const forget_batch = 16
 
 // `keep_until` is the last millisecond of the retry window.
 pub data Answered { request: Request, verdict: Verdict, keep_until: Int }
 
-data Expiry { id: Name, keep_until: Int }
-
 pub type Recent {
   pub readonly window: Period,
   pub readonly capacity: Capacity,  // For each kind.
-  answers: Map<Text, Answered> = Map(),
-  expiries: [Deque<Expiry>; 2] = [Deque(), Deque()],  // For each kind, oldest first.
+  answers: Map<Name, Answered> = Map(),
+  places: [Places; 2] = [Places.new(), Places.new()],  // For each kind.
 }
-  claim every queue in @expiries { queue.size <= @capacity }
+  // Only a lower capacity can leave it with more of a kind than that.
+  claim every method except [change_limits] { @has_kept_limits(old self) }
 
   // Every verdict has a place of its own kind, and is due to be forgotten, so none can leak.
   claim every id, answered in @answers {
-    any expiry in @expiries[Int(answered.verdict.kind())].items() {
-      expiry.id == id and expiry.keep_until == answered.keep_until
-    }
+    @places[Int(answered.verdict.kind())].has(Expiry { id, keep_until: answered.keep_until })
   }
 
 pub fn Recent.new(window: Period, capacity: Capacity) -> Recent { Recent { window, capacity } }
 
-pub fn Recent.has_room(self, kind: Kind) -> Bool { @expiries[Int(kind)].size < @capacity }
+// How many places of this kind it holds, counting those that are due to be freed.
+pub fn Recent.held(self, kind: Kind) -> Int { @places[Int(kind)].size() }
 
-spec fn Recent.places(self, kind: Kind) -> [Expiry] { @expiries[Int(kind)].items() }
+pub fn Recent.has_room(self, kind: Kind) -> Bool { @held(kind) < @capacity }
 
-// Whether it holds all that it may of this kind, and even the oldest is still in its window.
-pub spec fn Recent.is_full_at(self, kind: Kind, now: Instant) -> Bool {
-  @places(kind).size == @capacity and now <= @places(kind)[0].keep_until
+// Whether it has the limits that `before` had, and neither kind has grown past its capacity.
+pub spec fn Recent.has_kept_limits(self, before: Recent) -> Bool {
+  @window == before.window
+    and @capacity == before.capacity
+    and every kind: Kind { @held(kind) <= max(before.held(kind), @capacity) }
 }
 
 // How many places of this kind are still taken at that time, if no verdict is given before then.
 pub spec fn Recent.taken_at(self, kind: Kind, at: Instant) -> Int {
-  @places(kind).count(expiry => at <= expiry.keep_until)
+  @places[Int(kind)].taken_at(at)
 }
 
-// Whether the places expire in order, and none was taken after `now`. That's so as long as the
-// clock never goes back.
-pub spec fn Recent.is_in_order_at(self, now: Instant) -> Bool {
-  every kind: Kind { expire_in_order(@places(kind), now + @window) }
-}
-
-spec fn expire_in_order(places: [Expiry], latest: Int) -> Bool {
-  every j, place in places {
-    place.keep_until <= latest and every i in 0..j { places[i].keep_until <= place.keep_until }
-  }
+// Whether as many verdicts of this kind as it may hold are still in their windows.
+pub spec fn Recent.is_full_at(self, kind: Kind, now: Instant) -> Bool {
+  @taken_at(kind, now) >= @capacity
 }
 
 // Whether, from `now` on, this has as many places taken as `before`, and for one window one more of
-// the kind `new`, if that's given. If they were in order, they still are.
+// the kind `new`, if that's given.
 pub spec fn Recent.has_taken(self, before: Recent, new: Kind?, now: Instant) -> Bool {
-  (@is_in_order_at(now) or not before.is_in_order_at(now)) and every kind: Kind {
+  every kind: Kind {
     every later: Instant {
       if later >= now {
         @taken_at(kind, later)
@@ -111,14 +105,19 @@ pub fn Recent.remember(edit self, id: Name, request: Request, verdict: Verdict, 
   claim @holds(id, request, verdict, now)
 
   // It takes one place of its own kind, for one window, and none of the other kind.
-  spec own = verdict.kind()
-  claim @places(own) == (old self).places(own) + [Expiry { id, keep_until: now + @window }]
-  claim every other: Kind { other == own or @places(other) == (old self).places(other) }
-  claim @has_taken(old self, own, now)
+  claim @has_taken(old self, verdict.kind(), now)
 
   keep_until = now + @window
   @answers[id] = Answered { request, verdict, keep_until }
-  @expiries[Int(verdict.kind())].push_back(Expiry { id, keep_until })
+  @places[Int(verdict.kind())].add(Expiry { id, keep_until })
+}
+
+// Only later verdicts get the new window, and none is forgotten to meet the new capacity.
+pub fn Recent.change_limits(edit self, window: Period, capacity: Capacity) {
+  claim identical(self, Recent { ..old self, window, capacity })
+
+  @window = window
+  @capacity = capacity
 }
 
 pub fn Recent.forget_expired(edit self, now: Instant) {
@@ -135,30 +134,24 @@ fn Recent.forget_oldest(edit self, kind: Kind, now: Instant) {
   claim @keeps_all_of(old self, now)
   claim @agrees_with(old self, now, except_id: none)
   claim @has_room(kind) == not (old self).is_full_at(kind, now)
-  claim every other: Kind { other == kind or @places(other) == (old self).places(other) }
+  claim every other: Kind {
+    other == kind or identical(@places[Int(other)], old @places[Int(other)])
+  }
+
   claim @has_taken(old self, none, now)
 
-  for _ in 0..forget_batch {
-    oldest = @expiries[Int(kind)].first() else return
-    if now <= oldest.keep_until { return }
+  held_before = @held(kind)
+  while held_before - @held(kind) < forget_batch or not @has_room(kind) {
+    expired = @places[Int(kind)].free_expired(now) else return
 
     // The id may have been used again since, for a verdict of either kind that has to stay.
-    if @find(oldest.id, now) is none { @answers.swap_remove(oldest.id) }
-    @expiries[Int(kind)].pop_front()
+    if @find(expired.id, now) is none { @answers.swap_remove(expired.id) }
   }
 }
 
 pub proof fn verdicts_are_bounded(recent: Recent, kind: Kind) {
   spec ids = recent.answers.keys().filter(id => recent.answers.get(id)?.verdict.kind() == kind)
-  claim ids.size <= recent.capacity
+  claim ids.size <= recent.held(kind)
 
-  pigeonhole(ids, id => id, recent.places(kind).map(expiry => expiry.id))
-}
-
-// A kind is full exactly when all of its places are still taken.
-pub proof fn full_means_all_taken(recent: Recent, kind: Kind, now: Instant) {
-  require recent.is_in_order_at(now)
-
-  claim recent.taken_at(kind, now) <= recent.capacity
-  claim recent.is_full_at(kind, now) == (recent.taken_at(kind, now) == recent.capacity)
+  pigeonhole(ids, id => id, recent.places[Int(kind)].items().map(place => place.id))
 }

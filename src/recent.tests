@@ -11,7 +11,7 @@ test "a verdict is found until the end of its window, and then its memory is fre
   expect recent.find("r1", 1101) is none
 
   recent.forget_expired(1101)
-  expect recent.answers.is_empty() and recent.expiries.all(queue => queue.is_empty())
+  expect recent.answers.is_empty() and Kind.all.all(kind => recent.held(kind) == 0)
 }
 
 test "an id that's used again isn't forgotten along with its first use" {
@@ -29,4 +29,22 @@ test "a backlog of one kind doesn't delay freeing a place of the other" {
   for i in 0..40 { recent.remember("a{i}", request, :unlimited, 1) }
   recent.forget_expired(102)
   expect recent.has_room(:allowed) and recent.has_room(:refused)
+}
+
+test "verdicts that were given a shorter window free their places first" {
+  var recent = Recent.new(100, 2)
+  recent.remember("long", request, :unlimited, 0)
+  recent.change_limits(10, 2)
+  recent.remember("short", request, :unlimited, 1)
+  recent.forget_expired(12)
+  expect recent.has_room(:allowed) and recent.find("long", 100) is not none
+}
+
+test "after the capacity is lowered, one call finds a place as soon as fewer are in their windows" {
+  var recent = Recent.new(100, 50)
+  for i in 0..50 { recent.remember("r{i}", request, refusal, i) }
+  recent.change_limits(100, 2)
+  now = each(100, 148, 149)
+  recent.forget_expired(now)
+  expect recent.held(:refused) == 150 - now and recent.has_room(:refused) == (now == 149)
 }

@@ -257,9 +257,9 @@ pub fn kinds_are_counted_apart(config: Config, earlier: [Arrival], last: Arrival
 
   most = config.max_remembered
   var service = Service.new(config), tally = Tally {}
-  for i, arrival in earlier {
+  for arrival in earlier {
     invariant service.recent.window == config.retry_window and service.recent.capacity == most
-    invariant service.recent.is_in_order_at(if i == 0 { 0 } else { earlier[i - 1].at })
+    invariant service.recent.held(:allowed) <= most and service.recent.held(:refused) <= most
     invariant tally.allowed == service.recent.taken_at(:allowed, last.at)
     invariant tally.refused == service.recent.taken_at(:refused, last.at)
 
@@ -270,8 +270,6 @@ pub fn kinds_are_counted_apart(config: Config, earlier: [Arrival], last: Arrival
     if protocol.is_refusing(reply) { tally.refused += 1 }
   }
 
-  proof full_means_all_taken(service.recent, :allowed, last.at)
-  proof full_means_all_taken(service.recent, :refused, last.at)
   holds(proof_only(tally.allowed <= most and tally.refused <= most))
 
   (id, request) = try service.new_request(last)

@@ -4,7 +4,7 @@ part runs
 import ./config { Config }
 import ./limiter { Limiter, a_sweep_changes_no_verdict }
 import ./protocol { Problem }
-import ./recent { Recent, full_means_all_taken }
+import ./recent { Recent }
 import ./units { Instant, Name }
 import ./verdict { Kind, Request, Verdict }
 
