@@ -29,17 +29,21 @@ type Step =
   | reuse_id(steps_back: Small, ask: Ask)
   | pass(ms: Small)
   | pass_to_end_of_minute
+  | replace_rule(index: Small, rule: ModelRule)
+  | set_limit(index: Small, limit: Small)
+  | set_period(index: Small, period: ShortPeriod?)
+  | set_max_owners(index: Small, max_owners: FewOwners?)
+  | set_window(ms: ShortPeriod, max_remembered: FewVerdicts?)
 
 data Charge { rule: Int, owner: Int, cost: Int, at: Int }
-data Sent { id: Int, ask: Ask, at: Int, reply: Text }
+data Sent { id: Int, ask: Ask, at: Int, window_ms: Int, reply: Text }
 data Tally { checked: Int = 0, over: Int = 0, over_but_allowed: Int = 0, untracked: Int = 0 }
-
-const window_ms = 6
 
 type Model {
   rules: List<ModelRule>,
   max_remembered: FewVerdicts?,
   tallies: List<Tally>,
+  window_ms: Int = 6,
   charges: List<Charge> = [],
   sent: List<Sent> = [],  // The requests that got a verdict of their own.
 }
@@ -56,19 +60,62 @@ fn ModelRule.owner_of(self, ask: Ask) -> Int {
 
 // A scheduled budget allows its limit in each minute. A steady one allows, in any stretch of time,
 // its limit and what that stretch earns.
-fn Model.left(self, index: Int, ask: Ask, now: Int) -> Int {
+fn Model.used(self, index: Int, owner: Int, now: Int) -> Int {
   rule = @rules[index]
-  charges = @charges.filter(charge => charge.rule == index and charge.owner == rule.owner_of(ask))
-  period = rule.period
-    else return rule.limit - charges.filter(c => c.at / 60_000 == now / 60_000).sum(c => c.cost)
+  charges = @charges.filter(charge => charge.rule == index and charge.owner == owner)
+  period =
+    rule.period else return charges.filter(c => c.at / 60_000 == now / 60_000).sum(c => c.cost)
 
-  var left: Int = rule.limit
+  var used = 0
   for first, charge in charges {
     earned = (now - charge.at) * rule.limit / period
-    left = min(left, rule.limit + earned - charges[first..].sum(c => c.cost))
+    used = max(used, charges[first..].sum(c => c.cost) - earned)
   }
 
-  left
+  used
+}
+
+fn Model.left(self, index: Int, ask: Ask, now: Int) -> Int {
+  rule = @rules[index]
+  max(rule.limit - @used(index, rule.owner_of(ask), now), 0)
+}
+
+// Under a new limit or refill, what each owner has used becomes one charge at that moment.
+fn Model.replace_rule(edit self, index: Int, rule: ModelRule, now: Int) {
+  earlier = @rules[index]
+  used = List.filled_by(3, owner => @used(index, owner, now))
+  @rules[index] = rule
+  is_kept = rule.per == earlier.per
+  if is_kept and rule.limit == earlier.limit and rule.period == earlier.period { return }
+  @charges.retain(charge => charge.rule != index)
+  if not is_kept {
+    @tallies[index] = Tally {}
+    return
+  }
+
+  for owner, units in used {
+    cost = if rule.period is none { units } else { min(units, rule.limit) }
+    @charges.push(Charge { rule: index, owner, cost, at: now })
+  }
+}
+
+// Takes a step that changes the file of rules.
+fn Model.change(edit self, step: Step, now: Int) {
+  count = @rules.size
+  (index, rule) = match step {
+    :replace_rule(i, new) => (i, new)
+    :set_limit(i, limit) => (i, ModelRule { ..@rules[i % count], limit })
+    :set_period(i, period) => (i, ModelRule { ..@rules[i % count], period })
+    :set_max_owners(i, max_owners) => (i, ModelRule { ..@rules[i % count], max_owners })
+    :set_window(ms, max_remembered) => {
+      @window_ms = ms
+      @max_remembered = max_remembered
+      return
+    }
+    else => panic("this step changes no rule")
+  }
+
+  @replace_rule(index % count, rule, now)
 }
 
 // Tries each millisecond in which a steady budget could be refilling, and then the next minute.
@@ -81,18 +128,12 @@ fn Model.wait(self, index: Int, ask: Ask, now: Int) -> Int? {
   if ask.cost <= @left(index, ask, now + wait) { wait } else { none }
 }
 
-// Whether the charge would leave too many owners with a partly spent budget.
+// Whether the charge is a new owner's, while too many have a partly spent budget.
 fn Model.is_crowded(self, index: Int, ask: Ask, now: Int) -> Bool {
   rule = @rules[index]
   max_owners = rule.max_owners else return false
-  var owners = Set<Int>()
-  for owner in 0..=2 {
-    other = Ask { ..ask, user: owner, team: owner }
-    if @left(index, other, now) < rule.limit { owners.add(rule.owner_of(other)) }
-  }
-
-  if ask.cost > 0 { owners.add(rule.owner_of(ask)) }
-  owners.size > max_owners
+  owners = [0, 1, 2].filter(owner => @used(index, owner, now) > 0)
+  ask.cost > 0 and not owners.has(rule.owner_of(ask)) and owners.size >= max_owners
 }
 
 fn Model.fits(self, ask: Ask, now: Int) -> Bool {
@@ -104,7 +145,7 @@ fn Model.fits(self, ask: Ask, now: Int) -> Bool {
 }
 
 fn Model.reply(edit self, id: Int, ask: Ask, now: Int) -> Text {
-  in_window = @sent.filter(each => now - each.at <= window_ms)
+  in_window = @sent.filter(each => now - each.at <= each.window_ms)
   if in_window.first_where(each => each.id == id) is some(original) {
     return if original.ask == ask { original.reply } else { "error {id} id_in_use\n" }
   }
@@ -112,9 +153,9 @@ fn Model.reply(edit self, id: Int, ask: Ask, now: Int) -> Text {
   // Allowed verdicts and refusals are counted apart.
   fits = @fits(ask, now)
   same_kind = in_window.count(each => each.reply.starts_with(if fits { "allow" } else { "refuse" }))
-  if @max_remembered == same_kind { return "error {id} busy\n" }
+  if @max_remembered is some(most) and same_kind >= most { return "error {id} busy\n" }
   reply = @decide(id, ask, now) else return "error {id} busy\n"
-  @sent.push(Sent { id, ask, at: now, reply })
+  @sent.push(Sent { id, ask, at: now, window_ms: @window_ms, reply })
   reply
 }
 
@@ -148,9 +189,9 @@ fn Model.decide(edit self, id: Int, ask: Ask, now: Int) -> Text? {
   "refuse {id} budget=r{slowest} left={@left(slowest, ask, now)} wait_ms={wait}\n"
 }
 
-fn rules_file(rules: [ModelRule], max_remembered: FewVerdicts?) -> Text {
-  entries = List.filled_by(rules.size, i => {
-    rule = rules[i]
+fn Model.rules_file(self) -> Text {
+  entries = List.filled_by(@rules.size, i => {
+    rule = @rules[i]
     var fields: List<Text> = [
       "\"name\": \"r{i}\", \"per\": \"{rule.per.name}\"",
       "\"limit\": {rule.limit}, \"trial\": {rule.trial}",
@@ -161,18 +202,18 @@ fn rules_file(rules: [ModelRule], max_remembered: FewVerdicts?) -> Text {
     "\{{fields.join(", ")}}"
   })
 
-  limit = max_remembered.map(most => "\"max_remembered\": {most}, ") else ""
-  "\{{limit}\"retry_window\": \"{window_ms}ms\", \"rules\": [{entries.join(", ")}]}"
+  limit = @max_remembered.map(most => "\"max_remembered\": {most}, ") else ""
+  "\{{limit}\"retry_window\": \"{@window_ms}ms\", \"rules\": [{entries.join(", ")}]}"
 }
 
 fn compare_with_model(rules: [ModelRule], max_remembered: FewVerdicts?, steps: [Step]) {
-  var service = Service.new(config.parse(rules_file(rules, max_remembered)))
   var model = Model {
     rules: copy rules,
     max_remembered,
     tallies: List.filled(rules.size, Tally {}),
   }
 
+  var service = Service.new(config.parse(model.rules_file()))
   var asked = List<(Int, Ask)>(), now = 1_799_000_000_000
   for new_id, step in steps {
     (id, ask) = match step {
@@ -188,6 +229,11 @@ fn compare_with_model(rules: [ModelRule], max_remembered: FewVerdicts?, steps: [
       }
       :pass_to_end_of_minute => {
         now += (59_996 - now).floor_mod(60_000)
+        continue
+      }
+      else => {
+        model.change(step, now)
+        _ = service.reload(config.parse(model.rules_file()), now)
         continue
       }
     }
@@ -252,4 +298,21 @@ test "every reply is the model's while the tables fill and empty" (
   var rules = mixed_rules(periods)
   for i in 0..4 { rules[i].max_owners = max_owners[i] }
   compare_with_model(rules, max_remembered, long_run(seed, owners: 3))
+}
+
+fn random_change(edit rng: random.Rng) -> Step {
+  index = rng.below(4)
+  match rng.below(9) {
+    0 => :replace_rule(index, mixed_rules([5, 15])[rng.below(4)])
+    1..=3 => :set_limit(index, rng.below(6))
+    4 => :set_period(index, ShortPeriod.of(rng.below(30)))
+    5..=6 => :set_max_owners(index, FewOwners.of(rng.below(3)))
+    else => :set_window(1 + rng.below(20), FewVerdicts.of(rng.below(12)))
+  }
+}
+
+test "every reply is the model's while the rules change" (seed: u32, periods: [ShortPeriod; 2]) {
+  var rng = random.new(seed), steps = long_run(seed, owners: 3)
+  for _ in 0..25 { steps.insert(rng.below(steps.size), random_change(edit rng)) }
+  compare_with_model(mixed_rules(periods), none, steps)
 }

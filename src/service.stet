@@ -2,7 +2,7 @@
 part runs
 
 import ./config { Config }
-import ./limiter { Limiter, a_sweep_changes_no_verdict }
+import ./limiter { Changes, Limiter, a_sweep_changes_no_verdict, have_distinct_names }
 import ./protocol { Problem }
 import ./recent { Recent }
 import ./units { Instant, Name }
@@ -15,6 +15,22 @@ pub fn Service.new(config: Config) -> Service {
     limiter: Limiter.new(config.rules),
     recent: Recent.new(config.retry_window, config.max_remembered),
   }
+}
+
+// Takes up a new file of rules.
+pub fn Service.reload(edit self, config: Config, now: Instant) -> Changes {
+  claim if have_distinct_names(config.rules) {
+    @limiter.has_changed(old @limiter, config.rules, now)
+  }
+
+  // Remembered verdicts keep their replies and their windows.
+  claim @recent.window == config.retry_window and @recent.capacity == config.max_remembered
+  claim every id: Text {
+    every at: Instant { @recent.find(id, at) == (old @recent).find(id, at) }
+  }
+
+  @recent.change_limits(config.retry_window, config.max_remembered)
+  @limiter.change_rules(config.rules, now)
 }
 
 // The kind of place that a new request's verdict needs.
