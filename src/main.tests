@@ -1,6 +1,9 @@
 // These tests run the real main on a simulated network and clock.
 import tasks
-import server/scenarios { checkpoint, move_clock, send_sigterm, udp_connect_to, wait, write_bytes }
+import server/scenarios {
+  checkpoint, move_clock, reload_config, remove_file, send_sigterm, udp_connect_to, wait,
+  write_bytes,
+}
 
 with scenarios
 
@@ -156,5 +159,79 @@ test "copies of a request that arrive together, from different ports, are charge
 
     expect replies.all(reply => reply == "allow r1 budget=exports left=5 wait_ms=0\n")
     expect ask("check r2 ann red export 0") == "allow r2 budget=exports left=5 wait_ms=0\n"
+  })
+}
+
+fn file_of(rule: Str, settings: Str = `"retry_window": "1m"`) -> Text {
+  "\{{settings}, \"rules\": [{rule}]}"
+}
+
+fn steady_rule(limit: Int, refills_in: Str) -> Text {
+  "\{\"name\": \"u\", \"per\": \"user\", \"limit\": {limit}, \"refills_in\": \"{refills_in}\"}"
+}
+
+// Writes the rules, sends SIGHUP, and returns what the server then prints.
+fn reload(file: Str) -> Text {
+  since = checkpoint()
+  reload_config([("rules.json", file)])
+  wait(10ms)
+  since.output()
+}
+
+const one_kept = "reloaded: 1 kept, 0 added, 0 removed\n"
+
+test "SIGHUP enforces a trial rule and lowers its limit, and what was used stays used" {
+  trial = file_of(steady_rule(10, "10h").replace("}", `, "trial": true}`))
+  scenarios.run(main, settings: arguments, files: [("rules.json", trial)], () => {
+    udp_connect_to("app", 8090)
+    (allowed, spent_at) = ask_timed("check d1 ann t x 8")
+    expect allowed == "allow d1 budget=- left=- wait_ms=0\n"
+    expect reload(file_of(steady_rule(10, "10h"))) == one_kept
+    (refusal, refused_at) = ask_timed("check d2 ann t x 3")
+    expect refusal.starts_with("refuse d2 budget=u left=2 ")
+    expect advised_wait(refusal) == 1h - (refused_at - spent_at)
+
+    expect reload(file_of(steady_rule(4, "4s"))) == one_kept
+    empty = ask("check d3 ann t x 1")
+    expect empty.starts_with("refuse d3 budget=u left=0 ") and advised_wait(empty) <= 1s
+    wait(advised_wait(empty))
+    expect ask("check d4 ann t x 1") == "allow d4 budget=u left=0 wait_ms=0\n"
+  })
+}
+
+test "a bad file of rules is reported at SIGHUP, and changes nothing" {
+  with_server(() => {
+    _ = ask("check r1 ann red export 3")
+    since = checkpoint()
+    expect reload(each("\{", "", rules.replace("exports", "user"))) == ""
+    expect since.was_logged("verdicts: rules.json: ")
+    expect ask("check r2 ann red export 3") == "allow r2 budget=exports left=1 wait_ms=0\n"
+    expect reload(rules.replace("exports", "mail")) == "reloaded: 1 kept, 1 added, 1 removed\n"
+  })
+}
+
+test "a missing file of rules is reported at SIGHUP, and changes nothing" {
+  with_server(() => {
+    since = checkpoint()
+    remove_file("rules.json")
+    reload_config([])
+    expect ask("check r1 ann red export 3") == "allow r1 budget=exports left=4 wait_ms=0\n"
+    expect since.was_logged("no such file") and since.output() == ""
+  })
+}
+
+test "callers who ask during a reload are all answered, by the old rules or by the new" {
+  with_server(() => {
+    for i in 0..6 { udp_connect_to("app-{i}", 8090) }
+    (replies, _) = simulate(
+      only: [],
+      () => tasks.all(
+        () => tasks.map_index(6, i => ask("check r{i} ann red export 1", from: "app-{i}")),
+        () => reload_config([("rules.json", rules.replace("7", "100"))]),
+      ),
+    )
+
+    expect replies.all(reply => reply.starts_with("allow"))
+    expect ask("check r9 ann red export 0") == "allow r9 budget=exports left=94 wait_ms=0\n"
   })
 }
