@@ -4,6 +4,7 @@
 // whole amount of credit each millisecond, so rounding never gains or loses anything.
 part overspending
 
+import bytes { Bytes }
 import ./schedule { Schedule }
 import ./units { Instant, Period, Units, day_ms, max_units }
 
@@ -18,6 +19,7 @@ type Credit = i128 where 0 <= it <= i128(max_units) * 366 * day_ms
 // What one user, team or the whole service had used of a Budget when it last spent. That can be
 // more than the limit, if the limit has been lowered.
 pub type Meter { used: Credit, since: Instant }
+pub Meter is Bytes
 
 fn Budget.credit_per_unit(self) -> Period {
   match @refill {

@@ -24,7 +24,7 @@ pub type Ledger {
   by_full_at: SortedMap<(Int, Text), ()> = SortedMap.new(),  // The same owners, soonest full first.
 }
   // Only a lower `max_owners` can leave it with more owners than that.
-  claim every method except [change_rule] {
+  claim every pub method except [change_rule, restore_meter] {
     @rule == old @rule and @meters.size <= max(old @meters.size, @rule.max_owners)
   }
 
@@ -200,8 +200,6 @@ pub fn Ledger.record(edit self, request: Request, now: Instant, was_allowed: Boo
 }
 
 fn Ledger.set_meter(edit self, owner: Str, meter: Meter) {
-  require @meters.has(owner) or @meters.size < @rule.max_owners
-
   full_at = @rule.budget.full_at(meter)
   if @meters.put(owner, meter) is some(earlier) {
     was_full_at = @rule.budget.full_at(earlier)
@@ -265,3 +263,15 @@ pub fn Ledger.change_rule(edit self, rule: Rule, now: Instant) {
     _ = @by_full_at.put((rule.budget.full_at(meter), owner), ())
   }
 }
+
+// Visits the meters that aren't full again.
+pub fn Ledger.each_meter(self, now: Instant, visit: fn(Str, Meter)) {
+  for owner, meter in @meters {
+    if not @rule.budget.is_full(meter, now) { visit(owner, meter) }
+  }
+}
+
+// A snapshot may have more owners than `max_owners`, if that was lowered.
+pub fn Ledger.restore_meter(edit self, owner: Str, meter: Meter) { @set_meter(owner, meter) }
+
+pub fn Ledger.restore_counts(edit self, counts: Counts) { @counts = counts }

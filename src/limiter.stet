@@ -1,4 +1,5 @@
 // Decides a request by all of the rules at once.
+import ./budget { Meter }
 import ./ledger { Counts, Ledger }
 import ./rule { Rule }
 import ./units { Instant }
@@ -239,4 +240,18 @@ pub fn Limiter.counts(self, rule_name: Str) -> Counts? {
   }
 
   @ledgers.first_where(ledger => ledger.rule.name == rule_name)?.counts
+}
+
+// Returns false if there's no rule at that position.
+pub fn Limiter.restore_meter(edit self, rule: Size, owner: Str, meter: Meter) -> Bool {
+  edit ledger = @ledgers.get(rule) else return false
+  ledger.restore_meter(owner, meter)
+  true
+}
+
+// Returns false if there's no rule at that position.
+pub fn Limiter.restore_counts(edit self, rule: Size, counts: Counts) -> Bool {
+  edit ledger = @ledgers.get(rule) else return false
+  ledger.restore_counts(counts)
+  true
 }

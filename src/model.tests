@@ -1,8 +1,9 @@
 // Compares the service's replies with a slow model, which is written from the spec and calls none
 // of the code. The model has no meters: it keeps every charge, and works each answer out from them.
+import bytes
 import random
 import ./config
-import ./service { Service }
+import ./service { Record, Service }
 
 type Small = Int where 0 <= it <= 5
 type Pick = Int where 0 <= it <= 1
@@ -29,6 +30,8 @@ type Step =
   | reuse_id(steps_back: Small, ask: Ask)
   | pass(ms: Small)
   | pass_to_end_of_minute
+  | take_snapshot
+  | restart  // The model carries on as if nothing had happened.
   | replace_rule(index: Small, rule: ModelRule)
   | set_limit(index: Small, limit: Small)
   | set_period(index: Small, period: ShortPeriod?)
@@ -206,6 +209,26 @@ fn Model.rules_file(self) -> Text {
   "\{{limit}\"retry_window\": \"{@window_ms}ms\", \"rules\": [{entries.join(", ")}]}"
 }
 
+// What a server would have saved.
+type Log { records: List<List<u8>> = [] }
+
+fn Log.add(edit self, record: Record) { @records.push(bytes.encode(record)) }
+
+fn Log.of(service: Service, now: Int) -> Log {
+  var log = Log {}
+  service.snapshot(now, record => log.add(record))
+  log
+}
+
+fn Log.replay(self) -> Service {
+  var service = Service.new(config.parse(`{"rules": []}`))
+  for saved in @records {
+    expect bytes.try_decode<Record>(saved) is some(record) and service.replay(record)
+  }
+
+  service
+}
+
 fn compare_with_model(rules: [ModelRule], max_remembered: FewVerdicts?, steps: [Step]) {
   var model = Model {
     rules: copy rules,
@@ -215,6 +238,7 @@ fn compare_with_model(rules: [ModelRule], max_remembered: FewVerdicts?, steps: [
 
   var service = Service.new(config.parse(model.rules_file()))
   var asked = List<(Int, Ask)>(), now = 1_799_000_000_000
+  var log = Log.of(service, now)
   for new_id, step in steps {
     (id, ask) = match step {
       :ask(new) => (new_id, new)
@@ -231,16 +255,28 @@ fn compare_with_model(rules: [ModelRule], max_remembered: FewVerdicts?, steps: [
         now += (59_996 - now).floor_mod(60_000)
         continue
       }
+      :take_snapshot => {
+        log = Log.of(service, now)
+        continue
+      }
+      :restart => {
+        service = log.replay()
+        continue
+      }
       else => {
         model.change(step, now)
-        _ = service.reload(config.parse(model.rules_file()), now)
+        changed = config.parse(model.rules_file())
+        _ = service.reload(changed, now)
+        log.add(:rules(changed, now))
         continue
       }
     }
 
     asked.push((id, ask))
-    expect service.answer("check {id} {ask.user} {ask.team} {ask.action} {ask.cost}", now)
-      == model.reply(id, ask, now)
+    datagram = "check {id} {ask.user} {ask.team} {ask.action} {ask.cost}"
+    recorded = service.answer_and_record(datagram, now)
+    expect recorded.reply == model.reply(id, ask, now)
+    if recorded.record is some(record) { log.add(record) }
   }
 
   for i, tally in model.tallies {
@@ -314,5 +350,16 @@ fn random_change(edit rng: random.Rng) -> Step {
 test "every reply is the model's while the rules change" (seed: u32, periods: [ShortPeriod; 2]) {
   var rng = random.new(seed), steps = long_run(seed, owners: 3)
   for _ in 0..25 { steps.insert(rng.below(steps.size), random_change(edit rng)) }
+  compare_with_model(mixed_rules(periods), none, steps)
+}
+
+test "every reply is the model's through restarts" (seed: u32, periods: [ShortPeriod; 2]) {
+  var rng = random.new(seed), steps = long_run(seed, owners: 3)
+  for _ in 0..10 {
+    for step in [random_change(edit rng), :take_snapshot, :restart] {
+      steps.insert(rng.below(steps.size), step)
+    }
+  }
+
   compare_with_model(mixed_rules(periods), none, steps)
 }

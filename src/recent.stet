@@ -18,7 +18,7 @@ pub type Recent {
   places: [Places; 2] = [Places.new(), Places.new()],  // For each kind.
 }
   // Only a lower capacity can leave it with more of a kind than that.
-  claim every method except [change_limits] { @has_kept_limits(old self) }
+  claim every method except [change_limits, restore] { @has_kept_limits(old self) }
 
   // Every verdict has a place of its own kind, and is due to be forgotten, so none can leak.
   claim every id, answered in @answers {
@@ -107,9 +107,21 @@ pub fn Recent.remember(edit self, id: Name, request: Request, verdict: Verdict, 
   // It takes one place of its own kind, for one window, and none of the other kind.
   claim @has_taken(old self, verdict.kind(), now)
 
-  keep_until = now + @window
-  @answers[id] = Answered { request, verdict, keep_until }
-  @places[Int(verdict.kind())].add(Expiry { id, keep_until })
+  @restore(id, Answered { request, verdict, keep_until: now + @window })
+}
+
+// Adds a verdict with the window that it was given. A snapshot may have more of them than the
+// capacity, if that was lowered.
+pub fn Recent.restore(edit self, id: Name, take answered: Answered) {
+  @places[Int(answered.verdict.kind())].add(Expiry { id, keep_until: answered.keep_until })
+  @answers[id] = answered
+}
+
+// Visits the verdicts that are still in their windows.
+pub fn Recent.each_answer(self, now: Instant, visit: fn(Name, Answered)) {
+  for id, answered in @answers {
+    if now <= answered.keep_until { visit(id, answered) }
+  }
 }
 
 // Only later verdicts get the new window, and none is forgotten to meet the new capacity.

@@ -19,13 +19,6 @@ fn is_in_order(start: Instant, arrivals: [Arrival], end: Instant) -> Bool {
     and every i in 1..arrivals.size { arrivals[i - 1].at <= arrivals[i].at }
 }
 
-// Returns the id and request of a `check` whose id has no verdict in the retry window.
-fn Service.new_request(self, arrival: Arrival) -> (Name, Request)? {
-  message = try protocol.parse(arrival.datagram)
-  :check(request) = message.command else return none
-  if @recent.find(message.id, arrival.at) is none { (message.id, request) } else { none }
-}
-
 // What a granted request takes from one owner's budget under a rule.
 fn cost_to(rule: Rule, owner: Str, grant: Request?) -> Units {
   request = grant else return 0
@@ -50,7 +43,7 @@ spec fn is_ledger_step(before: Ledger, grant: Request?, now: Instant, after: Led
 fn Service.grant(edit self, arrival: Arrival) -> Request? {
   claim is_step(old @limiter, result, arrival.at, @limiter)
 
-  new = @new_request(arrival)
+  new = @new_request(arrival.datagram, arrival.at)
   reply = try @answer(arrival.datagram, arrival.at)
   (id, request) = try new
   prove if @recent.find(id, arrival.at) is some(kept) {
@@ -193,7 +186,7 @@ pub fn wait_is_exact(
 
   claim result != false
 
-  (id, request) = try service.new_request(first)
+  (id, request) = try service.new_request(first.datagram, first.at)
   refusal = service.answer(first.datagram, first.at)
   verdict = try service.recent.find(id, first.at)?.verdict
   holds(proof_only(refusal == protocol.verdict_reply(id, verdict)))
@@ -210,7 +203,7 @@ pub fn wait_is_exact(
     )
   }
 
-  (retry_id, retried) = try service.new_request(retry)
+  (retry_id, retried) = try service.new_request(retry.datagram, retry.at)
   if retried != request { return none }
   reply = try service.answer(retry.datagram, retry.at)
   if reply == protocol.error_reply(retry_id, :busy) { return none }
@@ -230,7 +223,7 @@ pub fn retransmission_is_free(
 
   claim result != false
 
-  (id, _) = try service.new_request(first)
+  (id, _) = try service.new_request(first.datagram, first.at)
   reply = service.answer(first.datagram, first.at)
   if reply == protocol.error_reply(id, :busy) { return none }
   spec answered = service
@@ -263,7 +256,7 @@ pub fn kinds_are_counted_apart(config: Config, earlier: [Arrival], last: Arrival
     invariant tally.allowed == service.recent.taken_at(:allowed, last.at)
     invariant tally.refused == service.recent.taken_at(:refused, last.at)
 
-    new = service.new_request(arrival)
+    new = service.new_request(arrival.datagram, arrival.at)
     reply = service.answer(arrival.datagram, arrival.at) else continue
     if new is none or last.at > arrival.at + config.retry_window { continue }
     if protocol.is_allowing(reply) { tally.allowed += 1 }
@@ -272,7 +265,7 @@ pub fn kinds_are_counted_apart(config: Config, earlier: [Arrival], last: Arrival
 
   holds(proof_only(tally.allowed <= most and tally.refused <= most))
 
-  (id, request) = try service.new_request(last)
+  (id, request) = try service.new_request(last.datagram, last.at)
   spec limiter = service.limiter
   is_busy = service.answer(last.datagram, last.at) == protocol.error_reply(id, :busy)
   spec fits = limiter.has_room_for(request, last.at)

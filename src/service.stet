@@ -1,5 +1,5 @@
 // All of the server's state, and the reply to each datagram.
-part runs
+part records, runs
 
 import ./config { Config }
 import ./limiter { Changes, Limiter, a_sweep_changes_no_verdict, have_distinct_names }

@@ -255,3 +255,35 @@ test "the proof about kinds counts the new verdicts that are still in their wind
   expect kinds_are_counted_apart(config.parse(hourly), other_traffic(), last)
     == Tally { allowed, refused }
 }
+
+fn Service.records(self, now: Instant) -> List<Record> {
+  var records = List<Record>()
+  @snapshot(now, record => records.push(record))
+  records
+}
+
+test "only a new verdict has a record" {
+  var service = service_with(hourly)
+  recorded = other_traffic().map(each => service.answer_and_record(each.datagram, each.at))
+  expect recorded.filter_map(each => each.record?.time()) == [10, 20, 30, 40, 50]
+}
+
+test "a snapshot leaves out what has expired, even if it hasn't been swept" {
+  var service = service_with(hourly)
+  _ = service.ask("check r1 ann red search 1", 0)
+  expect [2000, 2001, 3_599_999, 3_600_000].map(now => service.records(now).size) == [4, 3, 3, 2]
+}
+
+test "a record that doesn't follow from the earlier ones isn't replayed" {
+  var service = service_with(hourly)
+  request = Request { user: "ann", team: "red", action: "search", cost: 1 }
+  expect service.replay(:verdict("r1", request, :allow("hourly", 2), 0))
+  expect not service.replay(
+    each(
+      :verdict("r1", request, :allow("hourly", 2), 0),
+      :verdict("r2", request, :allow("hourly", 2), 0),
+      :counts(1, Counts {}),
+      :meter(1, "ann", service.limiter.ledgers[0].meter("ann")),
+    )
+  )
+}

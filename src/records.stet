@@ -1,0 +1,106 @@
+// The records that rebuild a Service: a snapshot, and then each change since.
+part of service
+
+import bytes { Bytes }
+import ./budget { Meter }
+import ./ledger { Counts }
+import ./recent { Answered }
+
+// A request is one record, so a crash keeps all of its effects or none.
+pub type Record =
+  | rules(config: Config, at: Instant)  // A snapshot begins with this too.
+  | verdict(id: Name, request: Request, verdict: Verdict, at: Instant)
+  // These are only in a snapshot. `rule` is a position in its rules.
+  | counts(rule: Size, counts: Counts)
+  | meter(rule: Size, owner: Text, meter: Meter)
+  | remembered(id: Name, answered: Answered)
+
+pub Record is Bytes
+
+pub fn Record.time(self) -> Instant? {
+  match self {
+    :rules(_, at) | :verdict(_, _, _, at) => at
+    :counts(_, _) | :meter(_, _, _) | :remembered(_, _) => none
+  }
+}
+
+// `record` has to be saved before the reply is sent.
+pub data Recorded { reply: Text?, record: Record? }
+
+// Like `answer`, for a server that saves its state.
+pub fn Service.answer_and_record(edit self, datagram: [u8], now: Instant) -> Recorded {
+  claim Service.answer.calls.size == 1
+  claim last Service.answer returned reply and result.reply == reply
+
+  // Whatever is charged, counted or remembered is in the record.
+  claim match result.record {
+    some(:verdict(id, request, verdict, at)) => at == now
+      and @has_decided(old self, id, request, verdict, now)
+      and result.reply == protocol.verdict_reply(id, verdict)
+    some(_) => false
+    none => @is_swept(old self, now) or identical(self, old self)
+  }
+
+  new = @new_request(datagram, now)
+  reply = @answer(datagram, now)
+  if new is some((id, request)) and @recent.find(id, now) is some(answered) {
+    return Recorded { reply, record: :verdict(id, request, answered.verdict, now) }
+  }
+
+  Recorded { reply, record: none }
+}
+
+// Returns the id and request of a `check` whose id has no verdict in the retry window.
+fn Service.new_request(self, datagram: [u8], now: Instant) -> (Name, Request)? {
+  message = try protocol.parse(datagram)
+  :check(request) = message.command else return none
+  if @recent.find(message.id, now) is none { (message.id, request) } else { none }
+}
+
+// Leaves out the meters that are full again, and the verdicts whose windows have ended.
+pub fn Service.snapshot(self, now: Instant, put: fn(Record)) {
+  config = Config {
+    rules: @limiter.ledgers.map(ledger => ledger.rule),
+    retry_window: @recent.window,
+    max_remembered: @recent.capacity,
+  }
+
+  put(:rules(config, now))
+  for rule, ledger in @limiter.ledgers {
+    put(:counts(rule, ledger.counts))
+    ledger.each_meter(now, (owner, meter) => put(:meter(rule, owner, meter)))
+  }
+
+  @recent.each_answer(now, (id, answered) => put(:remembered(id, answered)))
+}
+
+// Returns false for a record that can't have followed the ones before it. The state is then no use.
+pub fn Service.replay(edit self, record: Record) -> Bool {
+  // A saved request is charged to all of its budgets and its verdict is remembered, as at first.
+  claim if result and record is :verdict(id, request, verdict, at) {
+    @has_decided(old self, id, request, verdict, at)
+  }
+
+  match record {
+    :rules(config, at) => _ = @reload(config, at)
+    :verdict(id, request, verdict, at) => return @decide_again(id, request, at) == verdict
+    :counts(rule, counts) => return @limiter.restore_counts(rule, counts)
+    :meter(rule, owner, meter) => return @limiter.restore_meter(rule, owner, meter)
+    :remembered(id, answered) => @recent.restore(id, answered)
+  }
+
+  true
+}
+
+// The datagrams that weren't recorded only swept, which changes no verdict.
+fn Service.decide_again(edit self, id: Name, request: Request, now: Instant) -> Verdict? {
+  claim if result is some(verdict) { @has_decided(old self, id, request, verdict, now) }
+
+  if @recent.find(id, now) is not none { return none }
+  @recent.forget_expired(now)
+  @limiter.forget_full_meters(now)
+  spec swept = @limiter
+  verdict = @check(id, request, now) catch _ { return none }
+  proof a_sweep_changes_no_verdict(old @limiter, swept, request, verdict, now)
+  verdict
+}
