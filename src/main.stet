@@ -1,40 +1,44 @@
-// verdicts --listen HOST:PORT --rules FILE
+// verdicts --listen HOST:PORT --rules FILE [--data DIR]
 //
 // A UDP server that decides whether a request fits its budgets. README.md has the protocol.
 must only panic explicitly
 
 import cli
+import error
 import io
 import net
 import serving
 import system
 import tasks
+import server/wal
 import ./config { Config }
+import ./limiter { Changes }
 import ./protocol
-import ./service { Service }
+import ./service { Service, State }
+import ./storage
 import ./units { Instant }
 
-// The claims on `serve` cover every datagram that's sent.
-claim never uses Udp.reply except [serve]
+// The claims on these two cover every datagram that's sent.
+claim never uses Udp.reply except [serve, serve_and_save]
 claim never uses Udp.send
 
 data Options is cli.Cli {
   listen: net.Address,  // where application servers send their datagrams
   rules: cli.File,      // the JSON file of rules
+  data: cli.File?,      // the folder to keep spending in, so that it outlives a restart
 }
 
-// Tasks only switch at a wait, and these don't wait, so no request or reload can interleave with
-// another.
-shared port State = Service { answer, reload }
-
-data SocketFailed {}
+// The most datagrams that share one wait for the disk, so that a flood can't put off their replies.
+const max_batch = 1024
 
 // Tells the time as the date at startup plus the time that has passed since. If it followed the
 // machine's date, setting that would refill budgets early, or make an advised wait too short.
 type SteadyClock { start_date: Moment, start: MonotonicTime }
 
-fn SteadyClock.new() -> SteadyClock {
-  SteadyClock { start_date: Clock.now(), start: Clock.monotonic() }
+fn SteadyClock.new(not_before: Instant? = none) -> SteadyClock {
+  var start_date = Clock.now()
+  if not_before is some(ms) { start_date = max(start_date, Moment.from_ms(ms)) }
+  SteadyClock { start_date, start: Clock.monotonic() }
 }
 
 fn SteadyClock.now(self) -> Instant {
@@ -43,7 +47,7 @@ fn SteadyClock.now(self) -> Instant {
 }
 
 // Answers one datagram at a time, until it's canceled.
-fn serve(socket: net.Socket, clock: SteadyClock) fails SocketFailed {
+fn serve(socket: net.Socket, clock: SteadyClock) fails error.Error {
   // Each answer uses a new reading of the clock, which is taken after its datagram came.
   claim before State.answer(_, now) {
     last SteadyClock.now returned time
@@ -74,7 +78,52 @@ fn serve(socket: net.Socket, clock: SteadyClock) fails SocketFailed {
     }
   }
 
-  if not tasks.is_canceled() { fail SocketFailed {} }
+  if not tasks.is_canceled() { fail error.other("the socket failed") }
+}
+
+data Reply { to: net.Peer, text: Text }
+
+// Like `serve`, but answers the datagrams that have arrived, waits once for the disk, and only then
+// replies. Even a reply that changes nothing waits, since it may show a change that isn't saved
+// yet.
+fn serve_and_save(socket: net.Socket, clock: SteadyClock) fails error.Error {
+  var datagram = List<u8>()
+  while not tasks.is_canceled() {
+    datagram.clear()
+    var sender = match Udp.receive(socket, edit datagram, protocol.max_datagram_size) {
+      :ok(_, first) => first
+      :refused | :timed_out => continue
+      :closed | :canceled | :malformed => break
+    }
+
+    var replies = List<Reply>()
+    for count in 1..=max_batch {
+      if answer_and_add(datagram, clock) is some(text) { replies.push(Reply { to: sender, text }) }
+      if count == max_batch { break }
+      datagram.clear()
+      :ok(_, next) = Udp.receive_now(socket, edit datagram, protocol.max_datagram_size) else break
+      sender = next
+    }
+
+    storage.sync()
+    for reply in replies { _ = Udp.reply(socket, reply.to, reply.text) }
+  }
+
+  if not tasks.is_canceled() { fail error.other("the socket failed") }
+}
+
+fn answer_and_add(datagram: [u8], clock: SteadyClock) -> Text? fails error.Error {
+  recorded = State.answer_and_record(datagram, clock.now())
+  if recorded.record is some(record) { storage.add(record) }
+  recorded.reply
+}
+
+fn reload_and_save(rules: Config, clock: SteadyClock) -> Changes fails error.Error {
+  now = clock.now()
+  changes = State.reload(rules, now)
+  storage.add(:rules(rules, now))
+  storage.sync()
+  changes
 }
 
 // Says why on standard error if it returns none.
@@ -82,38 +131,80 @@ fn read_rules(file: cli.File) -> Config? {
   config.parse(io.read(file.path())) catch e {
     match e {
       config.BadConfig(bad) => Log.line("verdicts: {file}: {system.unquoted_line(bad.reason)}")
-      io.Error(error) => Log.line("verdicts: {error}")
+      io.Error(failure) => Log.line("verdicts: {failure}")
     }
 
     none
   }
 }
 
-fn reload_on_sighup(file: cli.File, clock: SteadyClock) {
+fn reload_on_sighup(file: cli.File, reload: fn(Config) -> Changes fails error.Error) {
   var handled = 0
   while Reload.wait(handled) is :again(sent) {
     handled = sent
     loaded = read_rules(file) else continue
-    changes = State.reload(loaded, clock.now())
+    changes = reload(loaded)
     Console.line("reloaded: {changes.kept} kept, {changes.added} added, {changes.removed} removed")
+  }
+}
+
+// Returns at SIGTERM, and fails as soon as `answer` or `reload` does.
+fn run_until_stopped(
+  options: Options,
+  answer: fn() fails error.Error,
+  reload: concurrent fn(Config) -> Changes fails error.Error,
+) {
+  Console.line("listening on {options.listen}")
+  _ = tasks.cancel_when(
+    () => tasks.all(answer, () => reload_on_sighup(options.rules, reload)),
+    () => { _ = Signal.wait_for_term() },
+  )
+}
+
+fn run_in_memory(options: Options, rules: Config) {
+  socket = net.listen_udp(options.listen.host, options.listen.port)
+  clock = SteadyClock.new()
+  with State = Service.new(rules) {
+    run_until_stopped(options, () => serve(socket, clock), new => State.reload(new, clock.now()))
+  }
+}
+
+fn run_saved(options: Options, rules: Config, folder: Path) {
+  var opened = storage.open(folder, rules)
+
+  // A server that can't listen doesn't change the saved rules.
+  socket = net.listen_udp(options.listen.host, options.listen.port)
+  clock = SteadyClock.new(not_before: opened.last_saved_at)
+  with wal.Wal = edit opened.log, State = take opened.service {
+    tasks.cancel_when(
+      () => {
+        _ = reload_and_save(rules, clock)
+        storage.compact()
+        storage.mark_started(folder)
+        run_until_stopped(
+          options,
+          () => serve_and_save(socket, clock),
+          new => reload_and_save(new, clock),
+        )
+        storage.compact()
+      },
+      () => storage.run_writer(() => clock.now()),
+    )
   }
 }
 
 // The exit code is 2 for a bad option or file of rules, and 1 for any other failure.
 fn main() -> u8 {
-  Options { listen, rules } = cli.read<Options>("verdicts")
-  loaded = read_rules(rules) else return 2
+  options = cli.read<Options>("verdicts")
+  rules = read_rules(options.rules) else return 2
   _serving = serving.begin()
-  socket = net.listen_udp(listen.host, listen.port)
-  clock = SteadyClock.new()
-  Console.line("listening on {listen}")
-  with State = Service.new(loaded) {
-    _ = tasks.cancel_when(
-      () => tasks.all(() => serve(socket, clock), () => reload_on_sighup(rules, clock)),
-      () => { _ = Signal.wait_for_term() },
-    ) catch _ {
-      return io.report(1, "verdicts: the socket failed")
+  {
+    match options.data {
+      some(folder) => run_saved(options, rules, folder.path())
+      none => run_in_memory(options, rules)
     }
+  } catch error.Error(failure) {
+    return io.report(1, "verdicts: {failure.detail()}")
   }
 
   0

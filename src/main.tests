@@ -1,8 +1,8 @@
 // These tests run the real main on a simulated network and clock.
 import tasks
 import server/scenarios {
-  checkpoint, move_clock, reload_config, remove_file, send_sigterm, udp_connect_to, wait,
-  write_bytes,
+  checkpoint, kill, move_clock, power_loss, reload_config, remove_file, send_sigterm, start,
+  udp_connect_to, wait, write_bytes, write_file,
 }
 
 with scenarios
@@ -233,5 +233,104 @@ test "callers who ask during a reload are all answered, by the old rules or by t
 
     expect replies.all(reply => reply.starts_with("allow"))
     expect ask("check r9 ann red export 0") == "allow r9 budget=exports left=94 wait_ms=0\n"
+  })
+}
+
+const saving: [Str] = ["--listen", "127.0.0.1:8090", "--rules", "rules.json", "--data", "saved"]
+
+fn plan(limit: Int) -> Text {
+  `{"name": "plan", "per": "team", "limit": LIMIT, "resets_every": "month"}`.replace(
+    "LIMIT",
+    "{limit}",
+  )
+}
+
+fn with_saving_server(file: Str, scenario: fn()) {
+  scenarios.run(main, settings: saving, files: [("rules.json", file)], () => {
+    udp_connect_to("app", 8090)
+    scenario()
+  })
+}
+
+test "spending, verdicts and counts outlive a kill, a reload and a start with other rules" {
+  with_saving_server(file_of(plan(100)), () => {
+    allowed = "allow a1 budget=plan left=20 wait_ms=0\n"
+    expect ask("check a1 ann red x 80") == allowed
+    (refusal, refused_at) = ask_timed("check a2 ann red x 30")
+    expect refusal.starts_with("refuse a2 budget=plan left=20 ")
+    expect "{Moment.epoch() + refused_at + advised_wait(refusal)}".starts_with(
+      "2027-04-01T00:00:00"
+    )
+    if each(true, false) { kill() } else { power_loss() }
+    start([])
+    expect ask("check a1 ann red x 80") == allowed and ask("check a2 ann red x 30") == refusal
+    expect ask("check a1 bob red x 1") == "error a1 id_in_use\n"
+    expect ask("check a3 ann red x 0") == "allow a3 budget=plan left=20 wait_ms=0\n"
+    expect ask("stats s1 plan") == "counts s1 checked=3 over=1 over_but_allowed=0 untracked=0\n"
+
+    expect reload(file_of(plan(50))) == one_kept
+    expect ask("check b1 ann red x 0") == "allow b1 budget=plan left=0 wait_ms=0\n"
+    expect ask("check b2 bob blue x 1") == "allow b2 budget=plan left=49 wait_ms=0\n"
+    since = checkpoint()
+    send_sigterm()
+    write_file("rules.json", file_of(plan(200)))
+    start([])
+    expect ask("check b3 ann red x 0") == "allow b3 budget=plan left=120 wait_ms=0\n"
+    expect ask("check b4 bob blue x 0") == "allow b4 budget=plan left=199 wait_ms=0\n"
+    expect ask("check a2 ann red x 30") == refusal
+    expect since.exit_codes() == [0] and since.output() == "listening on 127.0.0.1:8090\n"
+
+    second = scenarios.run_command(saving.join(" ").replace("8090", "8091"))
+    expect second.exit_code == 1 and second.stderr.contains("another process is using")
+    expect reload("\{") == "" and since.was_logged("verdicts: rules.json: ")
+    expect ask("check c1 ann red x 20") == "allow c1 budget=plan left=100 wait_ms=0\n"
+    expect reload(file_of(plan(200).replace("team", "user")))
+      == "reloaded: 0 kept, 1 added, 1 removed\n"
+    expect ask("check c2 ann red x 0") == "allow c2 budget=plan left=200 wait_ms=0\n"
+    expect ask("stats s2 plan") == "counts s2 checked=1 over=0 over_but_allowed=0 untracked=0\n"
+  })
+}
+
+fn one_a_second() -> Text { file_of(steady_rule(10, "10s"), `"retry_window": "1s"`) }
+
+test "budgets refill and windows run out while the server is down" {
+  with_saving_server(one_a_second(), () => {
+    (allowed, spent_at) = ask_timed("check e1 ann t x 10")
+    expect allowed == "allow e1 budget=u left=0 wait_ms=0\n"
+    kill()
+    wait(3s)
+    start([])
+    wait(spent_at + 3500ms - Duration.from_ms(checkpoint().at))
+    expect ask("check e1 ann t x 10") == "refuse e1 budget=u left=3 wait_ms=6500\n"
+  })
+}
+
+test "if the date has gone back, the clock carries on from the last saved time" {
+  with_saving_server(one_a_second(), () => {
+    expect ask("check f1 ann t x 10") == "allow f1 budget=u left=0 wait_ms=0\n"
+    kill()
+    move_clock(-1h)
+    start([])
+    refusal = ask("check f2 ann t x 1")
+    expect refusal.starts_with("refuse f2 budget=u left=0 ") and advised_wait(refusal) <= 1s
+    wait(advised_wait(refusal))
+    expect ask("check f3 ann t x 1") == "allow f3 budget=u left=0 wait_ms=0\n"
+  })
+}
+
+test "a reload forgets no verdict, and each keeps the window that it was given with" {
+  with_saving_server(file_of(plan(100), `"retry_window": "1m", "max_remembered": 3`), () => {
+    first = "allow g1 budget=plan left=99 wait_ms=0\n"
+    expect ask("check g1 ann red x 1") == first
+    expect ask("check g2 ann red x 1") == "allow g2 budget=plan left=98 wait_ms=0\n"
+    expect reload(file_of(plan(100), `"retry_window": "1s", "max_remembered": 1`)) == one_kept
+    expect ask("check g3 ann red x 1") == "error g3 busy\n"
+    expect reload(file_of(plan(100), `"retry_window": "1s", "max_remembered": 3`)) == one_kept
+    expect ask("check g3 ann red x 1") == "allow g3 budget=plan left=97 wait_ms=0\n"
+    expect ask("check g4 ann red x 1") == "error g4 busy\n"
+    if each(false, true) { start([]) }
+    wait(1100ms)
+    expect ask("check g1 ann red x 1") == first
+    expect ask("check g4 ann red x 1") == "allow g4 budget=plan left=96 wait_ms=0\n"
   })
 }

@@ -3,7 +3,7 @@
 import bytes
 import random
 import ./config
-import ./service { Record, Service }
+import ./service { Record, Service, decode_chunk }
 
 type Small = Int where 0 <= it <= 5
 type Pick = Int where 0 <= it <= 1
@@ -210,20 +210,16 @@ fn Model.rules_file(self) -> Text {
 }
 
 // What a server would have saved.
-type Log { records: List<List<u8>> = [] }
+type Log { chunks: List<List<u8>> }
 
-fn Log.add(edit self, record: Record) { @records.push(bytes.encode(record)) }
+fn Log.of(service: Service, now: Int) -> Log { Log { chunks: service.snapshot(now) } }
 
-fn Log.of(service: Service, now: Int) -> Log {
-  var log = Log {}
-  service.snapshot(now, record => log.add(record))
-  log
-}
+fn Log.add(edit self, record: Record) { @chunks.push(bytes.encode(record)) }
 
 fn Log.replay(self) -> Service {
   var service = Service.new(config.parse(`{"rules": []}`))
-  for saved in @records {
-    expect bytes.try_decode<Record>(saved) is some(record) and service.replay(record)
+  for chunk in @chunks {
+    for record in decode_chunk(chunk) else panic("unreadable") { expect service.replay(record) }
   }
 
   service

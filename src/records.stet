@@ -6,6 +6,8 @@ import ./budget { Meter }
 import ./ledger { Counts }
 import ./recent { Answered }
 
+const chunk_size = 64 << 10
+
 // A request is one record, so a crash keeps all of its effects or none.
 pub type Record =
   | rules(config: Config, at: Instant)  // A snapshot begins with this too.
@@ -57,8 +59,35 @@ fn Service.new_request(self, datagram: [u8], now: Instant) -> (Name, Request)? {
   if @recent.find(message.id, now) is none { (message.id, request) } else { none }
 }
 
+// Returns the records that rebuild this state, encoded in chunks that `decode_chunk` reads. They
+// can then be written while the server goes on answering.
+pub fn Service.snapshot(self, now: Instant) -> List<List<u8>> {
+  var chunks = List<List<u8>>(), chunk = List<u8>()
+  @each_record(now, record => {
+    if chunk.size >= chunk_size {
+      chunks.push(copy chunk)
+      chunk.clear()
+    }
+
+    bytes.encode_to(record, edit chunk)
+  })
+
+  chunks.push(chunk)
+  chunks
+}
+
+// Reads any number of encoded records.
+pub fn decode_chunk(chunk: [u8]) -> List<Record>? {
+  var records = List<Record>(), at = 0
+  while at < chunk.size {
+    records.push(try bytes.try_decode_at<Record>(chunk, edit at))
+  }
+
+  records
+}
+
 // Leaves out the meters that are full again, and the verdicts whose windows have ended.
-pub fn Service.snapshot(self, now: Instant, put: fn(Record)) {
+fn Service.each_record(self, now: Instant, put: fn(Record)) {
   config = Config {
     rules: @limiter.ledgers.map(ledger => ledger.rule),
     retry_window: @recent.window,

@@ -10,6 +10,10 @@ import ./verdict { Kind, Request, Verdict }
 
 pub type Service { limiter: Limiter, recent: Recent }
 
+// How tasks share the one Service. They only switch at a wait, and these calls don't wait, so no
+// request, reload or snapshot can interleave with another.
+pub shared port State = Service { answer, answer_and_record, reload, snapshot }
+
 pub fn Service.new(config: Config) -> Service {
   Service {
     limiter: Limiter.new(config.rules),

@@ -257,9 +257,7 @@ test "the proof about kinds counts the new verdicts that are still in their wind
 }
 
 fn Service.records(self, now: Instant) -> List<Record> {
-  var records = List<Record>()
-  @snapshot(now, record => records.push(record))
-  records
+  @snapshot(now).flat_map(chunk => decode_chunk(chunk) else panic("unreadable"))
 }
 
 test "only a new verdict has a record" {
@@ -286,4 +284,10 @@ test "a record that doesn't follow from the earlier ones isn't replayed" {
       :meter(1, "ann", service.limiter.ledgers[0].meter("ann")),
     )
   )
+}
+
+test "a large snapshot is split into chunks, and loses nothing" {
+  var service = service_with(hourly)
+  for i in 0..2000 { _ = service.ask("check r{i} user-{i} red search 1", 0) }
+  expect service.snapshot(0).size > 2 and service.records(0).size == 4002
 }
