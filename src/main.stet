@@ -14,7 +14,7 @@ import server/wal
 import ./config { Config }
 import ./limiter { Changes }
 import ./protocol
-import ./service { Service, State }
+import ./service { Record, Recorded, Service, State }
 import ./storage
 import ./units { Instant }
 
@@ -81,30 +81,14 @@ fn serve(socket: net.Socket, clock: SteadyClock) fails error.Error {
   if not tasks.is_canceled() { fail error.other("the socket failed") }
 }
 
-data Reply { to: net.Peer, text: Text }
+data Received { datagram: List<u8>, sender: net.Peer }
+data Reply { text: Text, to: net.Peer }
 
 // Like `serve`, but answers the datagrams that have arrived, waits once for the disk, and only then
-// replies. Even a reply that changes nothing waits, since it may show a change that isn't saved
-// yet.
+// replies. Even a reply that changes nothing waits, since it may show a change that isn't saved.
 fn serve_and_save(socket: net.Socket, clock: SteadyClock) fails error.Error {
-  var datagram = List<u8>()
-  while not tasks.is_canceled() {
-    datagram.clear()
-    var sender = match Udp.receive(socket, edit datagram, protocol.max_datagram_size) {
-      :ok(_, first) => first
-      :refused | :timed_out => continue
-      :closed | :canceled | :malformed => break
-    }
-
-    var replies = List<Reply>()
-    for count in 1..=max_batch {
-      if answer_and_add(datagram, clock) is some(text) { replies.push(Reply { to: sender, text }) }
-      if count == max_batch { break }
-      datagram.clear()
-      :ok(_, next) = Udp.receive_now(socket, edit datagram, protocol.max_datagram_size) else break
-      sender = next
-    }
-
+  while receive_batch(socket) is some(batch) {
+    replies = answer_batch(batch, clock.now())
     storage.sync()
     for reply in replies { _ = Udp.reply(socket, reply.to, reply.text) }
   }
@@ -112,16 +96,41 @@ fn serve_and_save(socket: net.Socket, clock: SteadyClock) fails error.Error {
   if not tasks.is_canceled() { fail error.other("the socket failed") }
 }
 
-fn answer_and_add(datagram: [u8], clock: SteadyClock) -> Text? fails error.Error {
-  recorded = State.answer_and_record(datagram, clock.now())
-  if recorded.record is some(record) { storage.add(record) }
-  recorded.reply
+// Waits for a datagram, and adds those that are already behind it. Returns none if it's canceled or
+// the socket fails.
+fn receive_batch(socket: net.Socket) -> List<Received>? {
+  var batch = List<Received>(), datagram = List<u8>()
+  match Udp.receive(socket, edit datagram, protocol.max_datagram_size) {
+    :ok(_, sender) => batch.push(Received { datagram, sender })
+    :refused | :timed_out => return batch
+    :closed | :canceled | :malformed => return none
+  }
+
+  while batch.size < max_batch {
+    datagram.clear()
+    :ok(_, sender) = Udp.receive_now(socket, edit datagram, protocol.max_datagram_size) else break
+    batch.push(Received { datagram, sender })
+  }
+
+  batch
+}
+
+fn answer_batch(batch: [Received], now: Instant) -> List<Reply> fails error.Error {
+  var replies = List<Reply>(), records = List<Record>()
+  for received in batch {
+    Recorded { reply, record } = State.answer_and_record(received.datagram, now)
+    if record is some(change) { records.push(change) }
+    if reply is some(text) { replies.push(Reply { text, to: received.sender }) }
+  }
+
+  storage.add(records)
+  replies
 }
 
 fn reload_and_save(rules: Config, clock: SteadyClock) -> Changes fails error.Error {
   now = clock.now()
   changes = State.reload(rules, now)
-  storage.add(:rules(rules, now))
+  storage.add([:rules(rules, now)])
   storage.sync()
   changes
 }

@@ -56,10 +56,13 @@ pub fn run_writer(now: concurrent fn() -> Instant) {
 
 // There must be no wait between a change and this call. A snapshot that was taken in between would
 // already have the change, and a restart would make it twice.
-pub fn add(record: Record) fails error.Error {
-  claim if succeeds { wal.write returned _ }
+pub fn add(records: [Record]) fails error.Error {
+  claim if succeeds { records.is_empty() or wal.write returned _ }
 
-  _ = wal.write(bytes.encode(record)) catch reason { fail error.other("saving failed: {reason}") }
+  if records.is_empty() { return }
+  var chunk = List<u8>()
+  for record in records { bytes.encode_to(record, edit chunk) }
+  _ = wal.write(chunk) catch reason { fail error.other("saving failed: {reason}") }
 }
 
 // Waits until all that has been added would survive a power cut.
