@@ -4,7 +4,6 @@
 must only panic explicitly
 
 import cli
-import error
 import io
 import net
 import serving
@@ -31,6 +30,8 @@ data Options is cli.Cli {
 // The most datagrams that share one wait for the disk, so that a flood can't put off their replies.
 const max_batch = 1024
 
+data SocketFailed {}
+
 // Tells the time as the date at startup plus the time that has passed since. If it followed the
 // machine's date, setting that would refill budgets early, or make an advised wait too short.
 type SteadyClock { start_date: Moment, start: MonotonicTime }
@@ -47,7 +48,7 @@ fn SteadyClock.now(self) -> Instant {
 }
 
 // Answers one datagram at a time, until it's canceled.
-fn serve(socket: net.Socket, clock: SteadyClock) fails error.Error {
+fn serve(socket: net.Socket, clock: SteadyClock) fails SocketFailed {
   // Each answer uses a new reading of the clock, which is taken after its datagram came.
   claim before State.answer(_, now) {
     last SteadyClock.now returned time
@@ -78,7 +79,7 @@ fn serve(socket: net.Socket, clock: SteadyClock) fails error.Error {
     }
   }
 
-  if not tasks.is_canceled() { fail error.other("the socket failed") }
+  if not tasks.is_canceled() { fail SocketFailed {} }
 }
 
 data Received { datagram: List<u8>, sender: net.Peer }
@@ -86,14 +87,14 @@ data Reply { text: Text, to: net.Peer }
 
 // Like `serve`, but answers the datagrams that have arrived, waits once for the disk, and only then
 // replies. Even a reply that changes nothing waits, since it may show a change that isn't saved.
-fn serve_and_save(socket: net.Socket, clock: SteadyClock) fails error.Error {
+fn serve_and_save(socket: net.Socket, clock: SteadyClock) fails SocketFailed | storage.Failure {
   while receive_batch(socket) is some(batch) {
     replies = answer_batch(batch, clock.now())
     storage.sync()
     for reply in replies { _ = Udp.reply(socket, reply.to, reply.text) }
   }
 
-  if not tasks.is_canceled() { fail error.other("the socket failed") }
+  if not tasks.is_canceled() { fail SocketFailed {} }
 }
 
 // Waits for a datagram, and adds those that are already behind it. Returns none if it's canceled or
@@ -115,7 +116,7 @@ fn receive_batch(socket: net.Socket) -> List<Received>? {
   batch
 }
 
-fn answer_batch(batch: [Received], now: Instant) -> List<Reply> fails error.Error {
+fn answer_batch(batch: [Received], now: Instant) -> List<Reply> fails storage.Failure {
   var replies = List<Reply>(), records = List<Record>()
   for received in batch {
     Recorded { reply, record } = State.answer_and_record(received.datagram, now)
@@ -127,7 +128,7 @@ fn answer_batch(batch: [Received], now: Instant) -> List<Reply> fails error.Erro
   replies
 }
 
-fn reload_and_save(rules: Config, clock: SteadyClock) -> Changes fails error.Error {
+fn reload_and_save(rules: Config, clock: SteadyClock) -> Changes fails storage.Failure {
   now = clock.now()
   changes = State.reload(rules, now)
   storage.add([:rules(rules, now)])
@@ -147,7 +148,7 @@ fn read_rules(file: cli.File) -> Config? {
   }
 }
 
-fn reload_on_sighup(file: cli.File, reload: fn(Config) -> Changes fails error.Error) {
+fn reload_on_sighup<E>(file: cli.File, reload: fn(Config) -> Changes fails E) fails E {
   var handled = 0
   while Reload.wait(handled) is :again(sent) {
     handled = sent
@@ -158,11 +159,11 @@ fn reload_on_sighup(file: cli.File, reload: fn(Config) -> Changes fails error.Er
 }
 
 // Returns at SIGTERM, and fails as soon as `answer` or `reload` does.
-fn run_until_stopped(
+fn run_until_stopped<E>(
   options: Options,
-  answer: fn() fails error.Error,
-  reload: concurrent fn(Config) -> Changes fails error.Error,
-) {
+  answer: fn() fails SocketFailed | E,
+  reload: concurrent fn(Config) -> Changes fails E,
+) fails SocketFailed | E {
   Console.line("listening on {options.listen}")
   _ = tasks.cancel_when(
     () => tasks.all(answer, () => reload_on_sighup(options.rules, reload)),
@@ -208,12 +209,15 @@ fn main() -> u8 {
   rules = read_rules(options.rules) else return 2
   _serving = serving.begin()
   {
-    match options.data {
-      some(folder) => run_saved(options, rules, folder.path())
-      none => run_in_memory(options, rules)
+    if options.data is some(folder) {
+      run_saved(options, rules, folder.path()) catch storage.Failure(failure) {
+        return io.report(1, "verdicts: {folder}: {failure.reason}")
+      }
+    } else {
+      run_in_memory(options, rules)
     }
-  } catch error.Error(failure) {
-    return io.report(1, "verdicts: {failure.detail()}")
+  } catch SocketFailed(_) {
+    return io.report(1, "verdicts: the socket failed")
   }
 
   0

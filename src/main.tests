@@ -1,8 +1,8 @@
 // These tests run the real main on a simulated network and clock.
 import tasks
 import server/scenarios {
-  checkpoint, kill, move_clock, power_loss, reload_config, remove_file, send_sigterm, start,
-  udp_connect_to, wait, write_bytes, write_file,
+  checkpoint, kill, move_clock, power_loss, read_file_bytes, reload_config, remove_file,
+  send_sigterm, set_disk_fault, start, udp_connect_to, wait, write_bytes, write_file,
 }
 
 with scenarios
@@ -332,5 +332,136 @@ test "a reload forgets no verdict, and each keeps the window that it was given w
     wait(1100ms)
     expect ask("check g1 ann red x 1") == first
     expect ask("check g4 ann red x 1") == "allow g4 budget=plan left=96 wait_ms=0\n"
+  })
+}
+
+// `plan` and `all` always lose the same amount, unless a request is charged to only one.
+fn plan_and_all() -> Text {
+  all = plan(101).replace("plan", "all").replace("team", "global")
+  file_of("{plan(100)}, {all}", `"retry_window": "1h"`)
+}
+
+test "whatever fails, each request is charged once to all of its budgets, and keeps its verdict" {
+  with_saving_server(plan_and_all(), () => {
+    for i in 0..3 { udp_connect_to("app-{i}", 8090) }
+    earlier = ask("check e ann red x 10")
+    first_tries = simulate(() => {
+      replies = tasks.map_index(3, i => ask("check r{i} ann red x 1", from: "app-{i}"))
+      send_sigterm()
+      replies
+    })
+
+    // What was replayed has to be on the disk too, before it's shown to anyone.
+    start([])
+    retries = List.filled_by(3, i => ask("check r{i} ann red x 1"))
+    power_loss()
+    start([])
+    for i in 0..3 {
+      expect first_tries[i] == "" or first_tries[i] == retries[i]
+      expect ask("check r{i} ann red x 1") == retries[i]
+    }
+
+    expect ask("check e ann red x 10") == earlier
+    expect ask("check h1 ann red x 0") == "allow h1 budget=plan left=87 wait_ms=0\n"
+    expect ask("check h2 bob blue x 0") == "allow h2 budget=all left=88 wait_ms=0\n"
+  })
+}
+
+test "whatever fails, a reload that was announced is saved" {
+  with_saving_server(file_of(plan(100)), () => {
+    _ = ask("check r1 ann red x 80")
+    printed = simulate(() => reload(file_of(plan(100).replace("plan", "other"))))
+    power_loss()
+    write_file("rules.json", file_of(plan(100)))
+    start([])
+
+    // If the reload was saved, then `plan` was removed, and is now added again.
+    reply = ask("check r2 ann red x 0")
+    expect reply == "allow r2 budget=plan left=100 wait_ms=0\n"
+      or printed == "" and reply == "allow r2 budget=plan left=20 wait_ms=0\n"
+  })
+}
+
+test "if saving fails, the server sends no verdict, says why and exits with 1" {
+  with_saving_server(file_of(plan(100)), () => {
+    _ = ask("check r1 ann red x 80")
+    since = checkpoint()
+    set_disk_fault(each(:full, :error))
+    if each(true, false) {
+      expect ask("check r2 ann red x 1") == ""
+    } else {
+      expect reload(file_of(plan(100))) == ""
+    }
+
+    wait(5s)
+    expect since.exit_codes() == [1] and since.was_logged("verdicts: saved: saving failed")
+    set_disk_fault(:ok)
+    start([])
+    expect ask("check r2 ann red x 1") == "allow r2 budget=plan left=19 wait_ms=0\n"
+  })
+}
+
+const journal_files: [Str] = ["saved/journal.0", "saved/journal.1"]
+
+fn edit_file(path: Str, change: fn(edit List<u8>)) {
+  var contents = read_file_bytes(path) else panic("no {path}")
+  change(edit contents)
+  write_file(path, contents)
+}
+
+type Damage = flipped_bit | emptied | removed | cut_in_half
+
+fn Damage.apply(self, path: Str) {
+  match self {
+    :flipped_bit => edit_file(path, (edit contents) => {
+      if contents.find_bytes("last-id") is some(at) { contents[at] ^= 1 }
+    })
+    :emptied => write_file(path, "")
+    :removed => remove_file(path)
+    :cut_in_half => edit_file(
+      path,
+      (edit contents) => contents.truncate((contents.find_bytes("last-id") else 0) / 2),
+    )
+  }
+}
+
+test "the server doesn't start over damaged data, however often it's asked to" {
+  with_saving_server(file_of(plan(100)), () => {
+    _ = ask("check last-id ann red x 80")
+    damage = each(Damage.all)
+
+    // Until the log has noted that its last write was whole, which takes some milliseconds, damage
+    // there looks like a write that was cut short. After a kill, so does a log that has lost its
+    // end.
+    wait(1s)
+    if damage != :cut_in_half and each(true, false) { kill() } else { send_sigterm() }
+    for path in journal_files { damage.apply(path) }
+    for _ in 0..2 {
+      result = scenarios.run_command(saving.join(" "))
+      expect result.exit_code == 1 and result.stderr.contains("verdicts: saved: the journal")
+    }
+  })
+}
+
+test "a last write that was cut short isn't damage" {
+  with_saving_server(file_of(plan(100)), () => {
+    _ = ask("check r1 ann red x 80")
+    _ = ask("check last-id ann red x 5")
+    kill()
+    for path in journal_files {
+      edit_file(path, (edit contents) => {
+        if contents.find_bytes("last-id") is some(at) { contents.truncate(at) }
+      })
+    }
+
+    start([])
+    expect ask("check r2 ann red x 0") == "allow r2 budget=plan left=20 wait_ms=0\n"
+  })
+}
+
+test "a folder that can't be used is reported" {
+  scenarios.run(main, autostart: false, files: [("rules.json", rules), ("saved", "a file")], () => {
+    result = scenarios.run_command(saving.join(" "))
+    expect result.exit_code == 1 and result.stderr.starts_with("verdicts: saved: ")
   })
 }

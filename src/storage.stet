@@ -1,6 +1,5 @@
 // Keeps the state's records in the folder that `--data` names.
 import bytes
-import error
 import io
 import tasks
 import server/wal
@@ -8,11 +7,14 @@ import ./config { Config }
 import ./service { Record, Service, State, decode_chunk }
 import ./units { Instant }
 
+// The folder is unusable, damaged or in use, or saving failed. The server has to stop.
+pub data Failure { reason: LogLine }
+
 pub data Opened { log: wal.Writer, service: Service, last_saved_at: Instant }
 
 // Locks the folder and replays what it holds. A new folder starts with `config`, and any other with
 // the rules that were saved.
-pub fn open(folder: Path, config: Config) -> Opened fails error.Error {
+pub fn open(folder: Path, config: Config) -> Opened fails Failure {
   var service = Service.new(config), last_saved_at: Instant? = none
   var log = wal.open(folder, "journal", chunk => {
     for record in decode_chunk(chunk) else return false {
@@ -21,10 +23,13 @@ pub fn open(folder: Path, config: Config) -> Opened fails error.Error {
     }
 
     true
-  })
+  }) catch e {
+    fail Failure { reason: e.detail() }
+  }
 
-  if last_saved_at is none and (io.exists(marker(folder)) catch e { fail e.error() }) {
-    fail error.other("the journal is damaged, since it has lost all that was saved")
+  if last_saved_at is none
+      and (io.exists(marker(folder)) catch e { fail Failure { reason: "{e}" } }) {
+    fail Failure { reason: "the journal is damaged, since it has lost all that was saved" }
   }
 
   log.allow_blocking_syncs()
@@ -35,8 +40,8 @@ pub fn open(folder: Path, config: Config) -> Opened fails error.Error {
 fn marker(folder: Path) -> Path { "{folder}/started" }
 
 // Call this once something has been saved, and before any verdict is given.
-pub fn mark_started(folder: Path) fails error.Error {
-  io.save(marker(folder), "") catch e { fail e.error() }
+pub fn mark_started(folder: Path) fails Failure {
+  io.save(marker(folder), "") catch e { fail Failure { reason: "{e}" } }
 }
 
 // Syncs records, and now and then replaces them with a snapshot, until it's canceled.
@@ -56,29 +61,29 @@ pub fn run_writer(now: concurrent fn() -> Instant) {
 
 // There must be no wait between a change and this call. A snapshot that was taken in between would
 // already have the change, and a restart would make it twice.
-pub fn add(records: [Record]) fails error.Error {
+pub fn add(records: [Record]) fails Failure {
   claim if succeeds { records.is_empty() or wal.write returned _ }
 
   if records.is_empty() { return }
   var chunk = List<u8>()
   for record in records { bytes.encode_to(record, edit chunk) }
-  _ = wal.write(chunk) catch reason { fail error.other("saving failed: {reason}") }
+  _ = wal.write(chunk) catch reason { fail Failure { reason: "saving failed: {reason}" } }
 }
 
 // Waits until all that has been added would survive a power cut.
-pub fn sync() fails error.Error {
+pub fn sync() fails Failure {
   claim if succeeds {
     last wal.last_seq returned newest and last wal.wait_synced(newest) returned true
   }
 
   if not tasks.uncanceled(forever, () => wal.wait_synced(wal.last_seq())) {
-    fail error.other("saving failed: the disk didn't confirm a write")
+    fail Failure { reason: "saving failed: the disk didn't confirm a write" }
   }
 }
 
 // Replaces all of the records with a snapshot.
-pub fn compact() fails error.Error {
+pub fn compact() fails Failure {
   if not wal.checkpoint_now() {
-    fail error.other("saving failed: a snapshot couldn't be written")
+    fail Failure { reason: "saving failed: a snapshot couldn't be written" }
   }
 }
