@@ -1,53 +1,10 @@
 #!/usr/bin/env python3
 """Runs the built server on real sockets and the real clock, up to its default sizes."""
-import contextlib
-import json
-import os
 import random
-import socket
-import subprocess
 import time
 from concurrent.futures import ThreadPoolExecutor
 
-PORT = int(os.environ["PORT"])
-DEFAULT_CAPACITY = 1_000_000
-
-
-@contextlib.contextmanager
-def server(**config):
-    with open("rules.json", "w") as file:
-        json.dump(config, file)
-    command = [os.environ["PROGRAM"], "--listen", f"127.0.0.1:{PORT}", "--rules", "rules.json"]
-    with subprocess.Popen(command, stdout=subprocess.PIPE, text=True) as process:
-        try:
-            assert process.stdout.readline() == f"listening on 127.0.0.1:{PORT}\n"
-            yield process
-            process.terminate()
-            assert process.wait(30) == 0
-        finally:
-            process.kill()
-
-
-def connect():
-    client = socket.socket(socket.AF_INET, socket.SOCK_DGRAM)
-    client.connect(("127.0.0.1", PORT))
-    client.settimeout(30)
-    return client
-
-
-def ask_all(client, requests):
-    """Returns the replies. Send few enough that the sockets' buffers drop none."""
-    for request in requests:
-        client.send(request.encode())
-    return [client.recv(2048).decode().strip() for _ in requests]
-
-
-def ask(client, request):
-    return ask_all(client, [request])[0]
-
-
-def steady(name, per, limit, refills_in="366d"):
-    return {"name": name, "per": per, "limit": limit, "refills_in": refills_in}
+from helpers import DEFAULT_CAPACITY, ask, ask_all, connect, server, steady
 
 
 def twenty_servers_that_send_everything_twice_share_one_budget():
