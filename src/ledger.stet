@@ -24,9 +24,7 @@ pub type Ledger {
   by_full_at: SortedMap<(Int, Text), ()> = SortedMap.new(),  // The same owners, soonest full first.
 }
   // Only a lower `max_owners` can leave it with more owners than that.
-  claim every pub method except [change_rule, restore_meter] {
-    @rule == old @rule and @meters.size <= max(old @meters.size, @rule.max_owners)
-  }
+  claim every pub method except [change_rule, restore_meter] { @has_kept_limit(old self) }
 
   // The order lists each meter once, by the time that it's really full.
   claim @by_full_at.is_valid()
@@ -90,6 +88,11 @@ pub spec fn Ledger.is_uncharged(self, before: Ledger) -> Bool { identical(@meter
 
 pub spec fn Ledger.is_at_capacity(self) -> Bool { @meters.size >= @rule.max_owners }
 
+// Whether it has the rule that `before` had, and hasn't grown past that rule's `max_owners`.
+pub spec fn Ledger.has_kept_limit(self, before: Ledger) -> Bool {
+  @rule == before.rule and @meters.size <= max(before.meters.size, @rule.max_owners)
+}
+
 // Whether `max_owners` owners or more can't be forgotten without giving them units back.
 pub spec fn Ledger.is_crowded_at(self, now: Instant) -> Bool {
   @owners_partway(now) >= @rule.max_owners
@@ -117,7 +120,7 @@ pub spec fn Ledger.has_recorded(
   is_over = not before.has_room_for(request, now)
   is_due = was_allowed and applies and not is_over
   is_untracked = is_due and before.lacks_place_for(request)
-  @rule == before.rule
+  @has_kept_limit(before)
     and @counts.checked == before.counts.checked + Int(applies)
     and @counts.over == before.counts.over + Int(is_over)
     and @counts.over_but_allowed == before.counts.over_but_allowed + Int(is_over and was_allowed)
@@ -257,9 +260,18 @@ pub fn Ledger.change_rule(edit self, rule: Rule, now: Instant) {
   earlier = @rule.budget
   @rule = rule
   if rule.budget == earlier { return }
+  for _, edit meter in @meters { meter = rule.budget.carry_over(earlier, meter, now) }
   @by_full_at.clear()
-  for owner, edit meter in @meters {
-    meter = rule.budget.carry_over(earlier, meter, now)
+  for owner, meter in @meters {
+    invariant @by_full_at.is_valid()
+    invariant every listed, kept in @meters {
+      _rest.has(listed) or @by_full_at.has((rule.budget.full_at(kept), listed))
+    }
+
+    invariant every entry in @by_full_at.entries() {
+      @meters.get(entry.key.1) is some(kept) and rule.budget.full_at(kept) == entry.key.0
+    }
+
     _ = @by_full_at.put((rule.budget.full_at(meter), owner), ())
   }
 }

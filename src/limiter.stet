@@ -194,19 +194,22 @@ pub proof fn a_sweep_changes_no_verdict(
   }
 }
 
-// Whether this is `before` under new rules. A rule that it had keeps its counts and spending, and
-// any other starts afresh.
+// Whether this is `before` under new rules.
 pub spec fn Limiter.has_changed(self, before: Limiter, rules: [Rule], now: Instant) -> Bool {
-  @ledgers.size == rules.size and every i, rule in rules {
-    @ledgers[i].rule == rule and match before.position_of(rule) {
-      some(j) => @ledgers[i].is_carried_over(before.ledgers[j], now)
-      none => @ledgers[i].is_new(rule)
-    }
+  @ledgers.size == rules.size and every i, rule in rules { before.leads_to(@ledgers[i], rule, now) }
+}
+
+// A rule that this has keeps its counts and spending, and any other starts afresh.
+spec fn Limiter.leads_to(self, after: Ledger, rule: Rule, now: Instant) -> Bool {
+  after.rule == rule and match @position_of(rule) {
+    some(j) => after.is_carried_over(@ledgers[j], now)
+    none => after.is_new(rule)
   }
 }
 
-fn Limiter.position_of(self, rule: Rule) -> Int? {
-  @ledgers.find_where(ledger => rule.continues(ledger.rule))
+// A rule is kept if its name and scope are the same.
+fn Limiter.position_of(self, rule: Rule) -> Size? {
+  @ledgers.find_where(ledger => ledger.rule.name == rule.name and ledger.rule.per == rule.per)
 }
 
 pub spec fn have_distinct_names(rules: [Rule]) -> Bool {
@@ -218,17 +221,30 @@ pub spec fn have_distinct_names(rules: [Rule]) -> Bool {
 pub fn Limiter.change_rules(edit self, rules: [Rule], now: Instant) -> Changes {
   claim if have_distinct_names(rules) { @has_changed(old self, rules, now) }
 
-  var next = Limiter.new(rules), kept = 0
+  positions = rules.map(rule => @position_of(rule))
+  var earlier = replace(edit @ledgers, [])
   for i, rule in rules {
-    j = @position_of(rule) else continue
-    next.ledgers[i] = replace(edit @ledgers[j], Ledger.new(@ledgers[j].rule))
-    next.ledgers[i].change_rule(rule, now)
-    kept += 1
+    invariant earlier.size == (old @ledgers).size and @ledgers.size == i
+    invariant every j, ledger in old @ledgers {
+      identical(earlier[j], ledger) or any k in 0..i { rules[k].name == ledger.rule.name }
+    }
+
+    invariant if have_distinct_names(rules) {
+      every k in 0..i { (old self).leads_to(@ledgers[k], rules[k], now) }
+    }
+
+    // A kept ledger is moved, since it may be large.
+    var ledger = Ledger.new(rule)
+    if positions[i] is some(j) {
+      swap(edit ledger, edit earlier[j])
+      ledger.change_rule(rule, now)
+    }
+
+    @ledgers.push(ledger)
   }
 
-  changes = Changes { kept, added: rules.size - kept, removed: @ledgers.size - kept }
-  self = next
-  changes
+  kept = positions.count(position => position is not none)
+  Changes { kept, added: rules.size - kept, removed: earlier.size - kept }
 }
 
 pub fn Limiter.counts(self, rule_name: Str) -> Counts? {

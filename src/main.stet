@@ -88,6 +88,25 @@ data Reply { text: Text, to: net.Peer }
 // Like `serve`, but answers the datagrams that have arrived, waits once for the disk, and only then
 // replies. Even a reply that changes nothing waits, since it may show a change that isn't saved.
 fn serve_and_save(socket: net.Socket, clock: SteadyClock) fails SocketFailed | storage.Failure {
+  // Each batch is answered by a new reading of the clock, which is taken after it came.
+  claim before answer_batch(answered, now) {
+    last receive_batch returned some(received)
+      and answered == received
+      and last SteadyClock.now returned time
+      and now == time
+      and answer_batch.calls.size + 1 == receive_batch.calls.size
+      and SteadyClock.now.calls.size == receive_batch.calls.size
+  }
+
+  // What's sent is one of that batch's replies, and only once a sync has followed its records.
+  claim before storage.sync() { storage.sync.calls.size + 1 == answer_batch.calls.size }
+  claim before Udp.reply(_, to, bytes) {
+    storage.sync.calls.size == answer_batch.calls.size
+      and storage.sync never failed
+      and last answer_batch returned answers
+      and any answer in answers { answer.to == to and answer.text.bytes == bytes }
+  }
+
   while receive_batch(socket) is some(batch) {
     replies = answer_batch(batch, clock.now())
     storage.sync()
@@ -117,6 +136,27 @@ fn receive_batch(socket: net.Socket) -> List<Received>? {
 }
 
 fn answer_batch(batch: [Received], now: Instant) -> List<Reply> fails storage.Failure {
+  // No record is left out of the write.
+  claim if succeeds { storage.add returned _ }
+  claim before storage.add(added) {
+    State.answer_and_record.calls.size == batch.size
+      and every State.answer_and_record(_, _) returned recorded {
+        if recorded.record is some(record) { added.has(record) }
+      }
+  }
+
+  // Each reply is an answer, unchanged, for the sender of its datagram.
+  claim if succeeds {
+    every reply in result {
+      any received in batch {
+        reply.to == received.sender
+          and any State.answer_and_record(datagram, _) returned recorded {
+            datagram == received.datagram and recorded.reply == reply.text
+          }
+      }
+    }
+  }
+
   var replies = List<Reply>(), records = List<Record>()
   for received in batch {
     Recorded { reply, record } = State.answer_and_record(received.datagram, now)

@@ -157,7 +157,9 @@ fn Recent.forget_oldest(edit self, kind: Kind, now: Instant) {
     expired = @places[Int(kind)].free_expired(now) else return
 
     // The id may have been used again since, for a verdict of either kind that has to stay.
-    if @find(expired.id, now) is none { @answers.swap_remove(expired.id) }
+    if @answers.get(expired.id) is some(answered) and answered.keep_until < now {
+      @answers.swap_remove(expired.id)
+    }
   }
 }
 
@@ -165,5 +167,7 @@ pub proof fn verdicts_are_bounded(recent: Recent, kind: Kind) {
   spec ids = recent.answers.keys().filter(id => recent.answers.get(id)?.verdict.kind() == kind)
   claim ids.size <= recent.held(kind)
 
-  pigeonhole(ids, id => id, recent.places[Int(kind)].items().map(place => place.id))
+  spec held = recent.places[Int(kind)].items().map(place => place.id)
+  prove every id in ids { held.has(id) }
+  pigeonhole(ids, id => id, held)
 }

@@ -22,9 +22,6 @@ pub fn Rule.applies_to(self, request: Request) -> Bool {
   actions.has(request.action)
 }
 
-// Whether a change of rules keeps the `earlier` rule's counts and spending for this one.
-pub fn Rule.continues(self, earlier: Rule) -> Bool { @name == earlier.name and @per == earlier.per }
-
 // Whose budget the request draws on.
 pub fn Rule.owner(self, request: Request) -> Str {
   from request

@@ -124,6 +124,10 @@ pub fn Service.answer(edit self, datagram: [u8], now: Instant) -> Text? {
     @limiter.ledgers[i].counts.untracked == ledger.counts.untracked or ledger.is_crowded_at(now)
   }
 
+  // No datagram takes a table past its limit.
+  claim @recent.has_kept_limits(old @recent)
+  claim every i, ledger in old @limiter.ledgers { @limiter.ledgers[i].has_kept_limit(ledger) }
+
   // Only a new request's verdict takes a place, which is of its own kind, and was free.
   claim if protocol.parse(datagram) returns some(message) {
     if message.command is :check(_)
@@ -198,7 +202,7 @@ fn Service.check(edit self, id: Name, request: Request, now: Instant) -> Verdict
   }
 
   claim @recent.agrees_with(old @recent, now, except_id: id)
-  claim @recent.keeps_all_of(old @recent, now)
+  claim @recent.keeps_all_of(old @recent, now) and @recent.has_kept_limits(old @recent)
 
   // A request that gets an error isn't charged.
   claim if fails { identical(self, old self) }
