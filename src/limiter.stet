@@ -247,6 +247,51 @@ pub fn Limiter.change_rules(edit self, rules: [Rule], now: Instant) -> Changes {
   Changes { kept, added: rules.size - kept, removed: earlier.size - kept }
 }
 
+// A change of rules never changes the budgets of a rule that it leaves as it was.
+pub proof fn an_unchanged_rule_keeps_its_budgets(
+  before: Limiter,
+  after: Limiter,
+  rules: [Rule],
+  now: Instant,
+) {
+  require before.has_distinct_names() and after.has_changed(before, rules, now)
+
+  claim every earlier in before.ledgers {
+    every ledger in after.ledgers {
+      ledger.rule != earlier.rule
+        or ledger.is_uncharged(earlier) and ledger.counts == earlier.counts
+    }
+  }
+}
+
+spec fn Limiter.has_distinct_names(self) -> Bool {
+  every j, ledger in @ledgers {
+    every i in 0..j { @ledgers[i].rule.name != ledger.rule.name }
+  }
+}
+
+// An advised wait is still enough after a change of rules, if each rule that's then enforced on the
+// request already was, with the same budget.
+pub proof fn a_wait_outlasts_other_changes(
+  before: Limiter,
+  after: Limiter,
+  rules: [Rule],
+  now: Instant,
+  request: Request,
+  later: Instant,
+) {
+  require after.has_changed(before, rules, now)
+  require every rule in rules {
+    rule.is_trial
+      or not rule.applies_to(request)
+      or before.position_of(rule) is some(j)
+        and before.ledgers[j].enforces(request)
+        and before.ledgers[j].rule.budget == rule.budget
+  }
+
+  claim if before.has_room_for(request, later) { after.has_room_for(request, later) }
+}
+
 pub fn Limiter.counts(self, rule_name: Str) -> Counts? {
   claim match result {
     some(counts) => any ledger in @ledgers {

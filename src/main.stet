@@ -169,6 +169,14 @@ fn answer_batch(batch: [Received], now: Instant) -> List<Reply> fails storage.Fa
 }
 
 fn reload_and_save(rules: Config, clock: SteadyClock) -> Changes fails storage.Failure {
+  // It only succeeds once the same change is on the disk.
+  claim before storage.add(added) {
+    last State.reload(loaded, at) returned _ and added == [Record.rules(loaded, at)]
+  }
+
+  claim before storage.sync() { storage.add returned _ }
+  claim if succeeds { storage.sync returned _ }
+
   now = clock.now()
   changes = State.reload(rules, now)
   storage.add([:rules(rules, now)])

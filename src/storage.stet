@@ -10,7 +10,7 @@ import ./units { Instant }
 // The folder is unusable, damaged or in use, or saving failed. The server has to stop.
 pub data Failure { reason: LogLine }
 
-pub data Opened { log: wal.Writer, service: Service, last_saved_at: Instant }
+pub data Opened { log: wal.Writer, service: Service, last_saved_at: Instant? }
 
 // Locks the folder and replays what it holds. A new folder starts with `config`, and any other with
 // the rules that were saved.
@@ -33,7 +33,7 @@ pub fn open(folder: Path, config: Config) -> Opened fails Failure {
   }
 
   log.allow_blocking_syncs()
-  Opened { log, service, last_saved_at: last_saved_at else 0 }
+  Opened { log, service, last_saved_at }
 }
 
 // A journal whose files were emptied or removed looks like a new one. This file tells them apart.
