@@ -96,6 +96,10 @@ def the_folder_follows_what_is_held():
         running.start()
         assert folder_size("size") < 1_000_000
 
+        # Many snapshots were written between those requests, and none lost or repeated one.
+        with connect() as client:
+            assert " checked=100000 " in ask(client, "stats s all")
+
 
 twenty_callers_are_charged_once_through_three_kills()
 reloads_under_load_lose_no_reply_and_no_charge(data=None)
