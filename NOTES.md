@@ -71,3 +71,10 @@ And these are the program's own choices:
 - Errors aren't remembered, and neither they nor retransmissions are counted in `stats`.
 - A request that's over a budget gets its refusal, and not `busy`, even if a rule is at `max_owners`.
 - A datagram gets no reply if it's over 2,048 bytes, or doesn't begin with a command and a valid id.
+- Sending several SIGHUPs at once may cause just one reload, of the file as it then is.
+- A server that can't listen leaves the saved rules as they were.
+- A stop saves its time, and so does each snapshot.
+- A sync that fails is tried again for a second before the server gives up. A snapshot that fails
+  while it's serving is logged and tried again later, since every verdict is still in the log.
+- Saved requests that wouldn't get their saved verdicts again count as damage. So stop the server
+  with SIGTERM, which leaves only a snapshot, before an upgrade that changes how it decides.
