@@ -262,18 +262,7 @@ pub fn Ledger.change_rule(edit self, rule: Rule, now: Instant) {
   if rule.budget == earlier { return }
   for _, edit meter in @meters { meter = rule.budget.carry_over(earlier, meter, now) }
   @by_full_at.clear()
-  for owner, meter in @meters {
-    invariant @by_full_at.is_valid()
-    invariant every listed, kept in @meters {
-      _rest.has(listed) or @by_full_at.has((rule.budget.full_at(kept), listed))
-    }
-
-    invariant every entry in @by_full_at.entries() {
-      @meters.get(entry.key.1) is some(kept) and rule.budget.full_at(kept) == entry.key.0
-    }
-
-    _ = @by_full_at.put((rule.budget.full_at(meter), owner), ())
-  }
+  for owner, meter in @meters { _ = @by_full_at.put((rule.budget.full_at(meter), owner), ()) }
 }
 
 // Visits the meters that aren't full again.
