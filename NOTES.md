@@ -25,6 +25,10 @@ None.
 12. The server never starts afresh over damaged data.
 13. A change of rules takes effect whole, between two requests, and never changes the budgets of a rule
     that it leaves as it was.
+14. If nobody spends from the named budget and its rule is unchanged, all of its limit is left
+    `full_ms` after the verdict was given, and no sooner.
+15. `show_limits` never changes who is allowed, what is charged or counted, or a reply's `budget`,
+    `left` and `wait_ms`.
 
 ## Other rules that a user would notice
 The owner has settled these:
@@ -47,6 +51,8 @@ The owner has settled these:
   answers as if it had been idle meanwhile. Its folder's size follows what is held.
 - If the folder is unusable, damaged or in use, or saving fails, the server says why and exits with 1.
   A last write that was cut short isn't damage.
+- A snapshot that fails while the server is answering is logged and tried again, and doesn't stop it.
+  Every verdict is still in the log.
 - SIGHUP reads the rules again, and a bad or missing file changes nothing. Starting on saved data with
   other rules makes the same change.
 - A rule with the same `name` and `per` keeps its counts and what each owner has used, trial or not. An
@@ -55,6 +61,8 @@ The owner has settled these:
   rounded up, or 0. It comes back by the new refill, counted from the change. A scheduled budget
   remembers use beyond its limit until its reset, and a steady one doesn't.
 - A remembered verdict keeps its reply and the window that it was given with, whatever changes.
+- With `show_limits`, a verdict also gives the named budget's `limit`, and its `full_ms` after any
+  charge. That's 0 whenever `left` equals `limit`, even if a limit of 0 hides use that's remembered.
 
 And these are the program's own choices:
 - A tie for the tightest budget goes to the earlier rule in the file.
@@ -67,14 +75,14 @@ And these are the program's own choices:
   another.
 - The retry window runs from the original verdict, and a retransmission doesn't extend it. After it,
   the same datagram is a new request.
-- A retransmitted refusal repeats the original wait, which by then is longer than it needs to be.
+- A retransmission repeats the original `wait_ms` and `full_ms`, which by then are longer than they
+  need to be. It has `limit` and `full_ms` just if the original did, whatever `show_limits` is now.
 - Errors aren't remembered, and neither they nor retransmissions are counted in `stats`.
 - A request that's over a budget gets its refusal, and not `busy`, even if a rule is at `max_owners`.
 - A datagram gets no reply if it's over 2,048 bytes, or doesn't begin with a command and a valid id.
 - Sending several SIGHUPs at once may cause just one reload, of the file as it then is.
 - A server that can't listen leaves the saved rules as they were.
 - A stop saves its time, and so does each snapshot.
-- A sync that fails is tried again for a second before the server gives up. A snapshot that fails
-  while it's serving is logged and tried again later, since every verdict is still in the log.
+- A sync that fails is tried again for a second before the server gives up.
 - Saved requests that wouldn't get their saved verdicts again count as damage. So stop the server
   with SIGTERM, which leaves only a snapshot, before an upgrade that changes how it decides.
