@@ -108,6 +108,17 @@ pub fn Budget.wait_ms(self, meter: Meter, cost: Units, now: Instant) -> Int {
   @time_when(meter, uses_only: @limit - cost) - now
 }
 
+// How many milliseconds it takes until the whole limit is left. Under a limit of 0 that's no time,
+// even if the meter isn't full again.
+pub fn Budget.full_ms(self, meter: Meter, now: Instant) -> Int {
+  claim result >= 0
+  claim every later: Instant {
+    if later >= now { (@left(meter, later) == @limit) == (later >= now + result) }
+  }
+
+  if @left(meter, now) == @limit { 0 } else { @wait_ms(meter, @limit, now) }
+}
+
 // When the meter is full again, if nothing more is spent.
 pub fn Budget.full_at(self, meter: Meter) -> Int {
   claim every at: Instant { @is_full(meter, at) == (at >= result) }

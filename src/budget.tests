@@ -71,3 +71,19 @@ test "the most that can be used carries over between the longest refill and a sc
   meter = daily.carry_over(steady, steady.emptied_at(0), 0)
   expect steady.wait_ms(steady.carry_over(daily, meter, 1), max_units, 1) == 366 * day_ms
 }
+
+test "a steady budget is full again in whole milliseconds, counting parts of a unit" {
+  meter = three_a_second.spend(three_a_second.full_meter(), 1, 5000)
+  times: List<Instant> = [5000, 5100, 5333, 5334, 99_000]
+  expect times.map(now => three_a_second.full_ms(meter, now)) == [334, 234, 1, 0, 0]
+}
+
+test "a scheduled budget is full again at its reset, unless its whole limit is left" {
+  budget = Budget { limit: 100, refill: :reset(:minute) }
+  expect budget.full_ms(budget.full_meter(), 2000) == 0
+
+  (limit, full_ms) = each((100, 58_000), (50, 58_000), (0, 0))
+  changed = Budget { ..budget, limit }
+  meter = changed.carry_over(budget, budget.spend(budget.full_meter(), 80, 1000), 2000)
+  expect changed.full_ms(meter, 2000) == full_ms and changed.full_ms(meter, 60_000) == 0
+}

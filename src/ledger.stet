@@ -3,7 +3,7 @@ import sorted { SortedMap }
 import ./budget { Meter }
 import ./rule { Rule }
 import ./units { Instant }
-import ./verdict { Request, Verdict }
+import ./verdict { Limits, Request, Verdict }
 
 // The most that one call of `forget_full_meters` frees once there's a place. It's more than a
 // request adds.
@@ -73,6 +73,18 @@ pub spec fn Ledger.is_described_by(self, verdict: Verdict, request: Request, now
     :refuse_forever(name, left) =>
       name == @rule.name and left == available and request.cost > @rule.budget.limit
   }
+}
+
+// Whether these are this rule's limit, and the exact time until the request's owner has all of it.
+pub spec fn Ledger.has_limits(self, limits: Limits, request: Request, now: Instant) -> Bool {
+  limits is :shown(limit, full_ms)
+    and limit == @rule.budget.limit
+    and full_ms >= 0
+    and every later: Instant {
+      if later >= now {
+        (@left(@rule.owner(request), later) == limit) == (later >= now + full_ms)
+      }
+    }
 }
 
 // Whether this is `before` with the request's cost taken from its owner, and from nobody else.
@@ -169,6 +181,12 @@ pub fn Ledger.verdict(self, request: Request, now: Instant) -> Verdict {
   if request.cost <= left { return :allow(@rule.name, left - request.cost) }
   if request.cost > @rule.budget.limit { return :refuse_forever(@rule.name, left) }
   :refuse(@rule.name, left, @rule.budget.wait_ms(meter, request.cost, now))
+}
+
+pub fn Ledger.limits(self, request: Request, now: Instant) -> Limits {
+  claim @has_limits(result, request, now)
+
+  :shown(@rule.budget.limit, @rule.budget.full_ms(@meter(@rule.owner(request)), now))
 }
 
 // Whether charging the request would take this rule past its `max_owners`.

@@ -3,7 +3,7 @@ import ./budget { Meter }
 import ./ledger { Counts, Ledger }
 import ./rule { Rule }
 import ./units { Instant }
-import ./verdict { Request, Verdict }
+import ./verdict { Limits, Request, Verdict }
 
 pub type Limiter { pub readonly ledgers: List<Ledger> }
 
@@ -96,6 +96,20 @@ pub spec fn Limiter.is_described_by(
     }
 }
 
+// Whether these are the limits of the budget that the verdict names, as it is now.
+pub spec fn Limiter.has_limits(
+  self,
+  limits: Limits,
+  verdict: Verdict,
+  request: Request,
+  now: Instant,
+) -> Bool {
+  name = verdict.budget() else return limits is :no_budget
+  any ledger in @ledgers {
+    ledger.rule.name == name and ledger.has_limits(limits, request, now)
+  }
+}
+
 // Whether this is `before` after one sweep of every rule, trial or not.
 pub spec fn Limiter.is_swept(self, before: Limiter, now: Instant) -> Bool {
   @ledgers.size == before.ledgers.size
@@ -159,6 +173,20 @@ pub fn Limiter.settle(edit self, request: Request, verdict: Verdict, now: Instan
 
   if verdict.is_allowed() and @is_too_full_for(request) { fail TooManyOwners {} }
   for edit ledger in @ledgers { ledger.record(request, now, verdict.is_allowed()) }
+}
+
+// Call this once the verdict is settled, so that its charge counts.
+pub fn Limiter.limits(self, request: Request, verdict: Verdict, now: Instant) -> Limits {
+  proved require if verdict.budget() is some(name) {
+    any ledger in @ledgers { ledger.rule.name == name }
+  }
+
+  claim @has_limits(result, verdict, request, now)
+  claim never panics
+
+  name = verdict.budget() else return :no_budget
+  named = @ledgers.first_where(ledger => ledger.rule.name == name) else panic("no such rule")
+  named.limits(request, now)
 }
 
 pub fn Limiter.forget_full_meters(edit self, now: Instant) {

@@ -127,3 +127,18 @@ test "a budget that's unchanged keeps its part of a unit, and any other loses it
   _ = limiter.change_rules([rule], 900)
   expect limiter.decide(search("ann", "red", 1), 900) == :refuse("user", 0, wait_ms)
 }
+
+fn Limiter.limits_after(edit self, request: Request, now: Instant) -> Limits {
+  verdict = @decide(request, now)
+  @limits(request, verdict, now)
+}
+
+test "the limits are those of the named budget, even if another takes longer to fill" {
+  var limiter = three_scopes()
+  expect limiter.limits_after(search("ann", "red", 4), 0) == :shown(5, 4000)
+  expect limiter.limits_after(search("bob", "red", 3), 0) == :shown(8, 7000)
+  expect limiter.limits_after(search("ann", "blue", 2), 500) == :shown(5, 3500)
+  expect limiter.limits_after(search("cat", "blue", 6), 500) == :shown(5, 0)
+  _ = limiter.change_rules([], 500)
+  expect limiter.limits_after(search("ann", "red", 1), 500) == :no_budget
+}

@@ -12,6 +12,19 @@ pub type Verdict =
 
 pub fn Verdict.is_allowed(self) -> Bool { self is :unlimited | :allow(_, _) }
 
+pub fn Verdict.budget(self) -> read Name? {
+  match self {
+    :unlimited => none
+    :allow(name, _) | :refuse(name, _, _) | :refuse_forever(name, _) => name
+  }
+}
+
+// What a reply adds to a verdict about the budget that it names, after any charge.
+pub type Limits =
+  | hidden     // `show_limits` was off.
+  | no_budget  // The verdict names none.
+  | shown(limit: Units, full_ms: Int)
+
 // The server remembers up to `max_remembered` verdicts of each kind.
 pub type Kind = allowed | refused
 
