@@ -6,7 +6,12 @@ import ./rule { Rule, Scope }
 import ./schedule { Schedule }
 import ./units { Capacity, Name, Period, Units, default_capacity }
 
-pub data Config { rules: List<Rule>, retry_window: Period, max_remembered: Capacity }
+pub data Config {
+  rules: List<Rule>,
+  retry_window: Period,
+  max_remembered: Capacity,
+  show_limits: Bool = false,
+}
 
 pub data BadConfig { reason: Text }
 
@@ -14,6 +19,7 @@ data ConfigFile is Json {
   rules: List<RuleEntry>,
   retry_window: Text = "5s",
   max_remembered: Capacity = default_capacity,
+  show_limits: Bool = false,
 }
 
 // A rule without `actions` covers them all, so an empty list could only be a mistake.
@@ -43,6 +49,7 @@ pub fn parse(contents: [u8]) -> Config fails BadConfig {
     rules: file.rules.map(entry => entry.rule()),
     retry_window: parse_period(file.retry_window, "retry_window"),
     max_remembered: file.max_remembered,
+    show_limits: file.show_limits,
   }
 }
 

@@ -40,3 +40,11 @@ test "the retry window is five seconds unless it's set" {
   expect parse(`{"rules": [], "retry_window": "1m"}`).retry_window == 60_000
   expect parse(`{"rules": [], "retry_window": "0s"}`) fails BadConfig { .. }
 }
+
+test "show_limits is false unless it's set, and can only be true or false" {
+  expect not parse(`{"rules": []}`).show_limits
+  expect not parse(`{"rules": [], "show_limits": false}`).show_limits
+  expect parse(`{"rules": [], "show_limits": true}`).show_limits
+  other = each(`"yes"`, `"true"`, "1", "0", "null", "[]")
+  expect parse("\{\"rules\": [], \"show_limits\": {other}}") fails BadConfig { .. }
+}

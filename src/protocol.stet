@@ -1,7 +1,7 @@
 // The text of the datagrams, which README.md describes.
 import ./ledger { Counts }
 import ./units { Name, Units }
-import ./verdict { Request, Verdict }
+import ./verdict { Limits, Request, Verdict }
 
 // A valid request is well under this, and a longer datagram is dropped.
 pub const max_datagram_size = 2048
@@ -54,16 +54,35 @@ pub fn is_allowing(reply: Str) -> Bool { reply.starts_with("allow ") }
 // Whether this reply says that a request is over a budget.
 pub fn is_refusing(reply: Str) -> Bool { reply.starts_with("refuse ") }
 
-pub fn verdict_reply(id: Name, verdict: Verdict) -> Text {
+pub fn verdict_reply(id: Name, verdict: Verdict, limits: Limits) -> Text {
   claim is_allowing(result) == verdict.is_allowed()
   claim is_refusing(result) == not verdict.is_allowed()
-  claim if verdict is :refuse(_, _, wait_ms) { result.ends_with(" wait_ms={wait_ms}\n") }
+  claim if verdict is :refuse(_, _, wait_ms) {
+    result.ends_with(" wait_ms={wait_ms}{ending(limits)}")
+  }
 
+  claim if limits is :shown(limit, full_ms) {
+    result.ends_with(" limit={limit} full_ms={full_ms}\n")
+  }
+
+  end = ending(limits)
   match verdict {
-    :unlimited => "allow {id} budget=- left=- wait_ms=0\n"
-    :allow(budget, left) => "allow {id} budget={budget} left={left} wait_ms=0\n"
-    :refuse(budget, left, wait_ms) => "refuse {id} budget={budget} left={left} wait_ms={wait_ms}\n"
-    :refuse_forever(budget, left) => "refuse {id} budget={budget} left={left} wait_ms=never\n"
+    :unlimited => "allow {id} budget=- left=- wait_ms=0{end}"
+    :allow(budget, left) => "allow {id} budget={budget} left={left} wait_ms=0{end}"
+    :refuse(budget, left, wait_ms) =>
+      "refuse {id} budget={budget} left={left} wait_ms={wait_ms}{end}"
+    :refuse_forever(budget, left) => "refuse {id} budget={budget} left={left} wait_ms=never{end}"
+  }
+}
+
+// What follows the wait.
+fn ending(limits: Limits) -> Text {
+  claim if limits is :hidden { result == "\n" }
+
+  match limits {
+    :hidden => "\n"
+    :no_budget => " limit=- full_ms=-\n"
+    :shown(limit, full_ms) => " limit={limit} full_ms={full_ms}\n"
   }
 }
 

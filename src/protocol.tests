@@ -27,8 +27,13 @@ test "a datagram without a command and an id is ignored" {
   expect parse(each("", "\n", "check", "CHECK r1 ann red search 1", "check \0 a b c 1")) is none
 }
 
-test "no reply can be taken for a request" (id: Name, verdict: Verdict, problem: Problem) {
-  expect parse(verdict_reply(id, verdict)) is none
+test "no reply can be taken for a request" (
+  id: Name,
+  verdict: Verdict,
+  limits: Limits,
+  problem: Problem,
+) {
+  expect parse(verdict_reply(id, verdict, limits)) is none
   expect parse(counts_reply(id, Counts {})) is none
   expect parse(error_reply(id, problem)) is none
 }

@@ -2,14 +2,18 @@
 // of ids, but each kind has its own places.
 import ./places { Expiry, Places }
 import ./units { Capacity, Instant, Name, Period }
-import ./verdict { Kind, Request, Verdict }
+import ./verdict { Kind, Limits, Request, Verdict }
 
 // The most of each kind that one call of `forget_expired` removes once there's a place. It's more
 // than a request adds, and few enough that the first request after a busy spell isn't held up.
 const forget_batch = 16
 
-// `keep_until` is the last millisecond of the retry window.
-pub data Answered { request: Request, verdict: Verdict, keep_until: Int }
+pub data Answered {
+  request: Request,
+  verdict: Verdict,
+  keep_until: Int,           // The last millisecond of the retry window.
+  limits: Limits = :hidden,  // As first sent, since the setting and the budget may have changed.
+}
 
 pub type Recent {
   pub readonly window: Period,
@@ -86,28 +90,45 @@ pub spec fn Recent.agrees_with(self, before: Recent, now: Instant, except_id: St
 }
 
 // Whether this verdict is found for exactly one window from `now`.
-pub spec fn Recent.holds(self, id: Str, request: Request, verdict: Verdict, now: Instant) -> Bool {
+pub spec fn Recent.holds(
+  self,
+  id: Str,
+  request: Request,
+  verdict: Verdict,
+  limits: Limits,
+  now: Instant,
+) -> Bool {
   every later: Instant {
     if later <= now + @window {
-      @find(id, later) is some(kept) and kept.request == request and kept.verdict == verdict
+      @find(id, later) is some(kept)
+        and kept.request == request
+        and kept.verdict == verdict
+        and kept.limits == limits
     } else {
       @find(id, later) is none
     }
   }
 }
 
-pub fn Recent.remember(edit self, id: Name, request: Request, verdict: Verdict, now: Instant) {
+pub fn Recent.remember(
+  edit self,
+  id: Name,
+  request: Request,
+  verdict: Verdict,
+  limits: Limits,
+  now: Instant,
+) {
   require @has_room(verdict.kind())
   require @find(id, now) is none
 
   claim @keeps_all_of(old self, now)
   claim @agrees_with(old self, now, except_id: id)
-  claim @holds(id, request, verdict, now)
+  claim @holds(id, request, verdict, limits, now)
 
   // It takes one place of its own kind, for one window, and none of the other kind.
   claim @has_taken(old self, verdict.kind(), now)
 
-  @restore(id, Answered { request, verdict, keep_until: now + @window })
+  @restore(id, Answered { request, verdict, keep_until: now + @window, limits })
 }
 
 // Adds a verdict with the window that it was given. A snapshot may have more of them than the

@@ -8,7 +8,8 @@ import ./recent { Answered }
 
 const chunk_size = 64 << 10
 
-// A request is one record, so a crash keeps all of its effects or none.
+// A request is one record, so a crash keeps all of its effects or none. Replaying it works out its
+// limits again, by the setting in the `rules` before it.
 pub type Record =
   | rules(config: Config, at: Instant)  // A snapshot begins with this too.
   | verdict(id: Name, request: Request, verdict: Verdict, at: Instant)
@@ -38,7 +39,8 @@ pub fn Service.answer_and_record(edit self, datagram: [u8], now: Instant) -> Rec
   claim match result.record {
     some(:verdict(id, request, verdict, at)) => at == now
       and @has_decided(old self, id, request, verdict, now)
-      and result.reply == protocol.verdict_reply(id, verdict)
+      and @recent.find(id, now) is some(kept)
+      and result.reply == protocol.verdict_reply(id, verdict, kept.limits)
     some(_) => false
     none => @is_swept(old self, now) or identical(self, old self)
   }
@@ -92,6 +94,7 @@ fn Service.each_record(self, now: Instant, put: fn(Record)) {
     rules: @limiter.ledgers.map(ledger => ledger.rule),
     retry_window: @recent.window,
     max_remembered: @recent.capacity,
+    show_limits: @show_limits,
   }
 
   put(:rules(config, now))
@@ -129,7 +132,7 @@ fn Service.decide_again(edit self, id: Name, request: Request, now: Instant) -> 
   @recent.forget_expired(now)
   @limiter.forget_full_meters(now)
   spec swept = @limiter
-  verdict = @check(id, request, now) catch _ { return none }
+  Decision { verdict, .. } = @check(id, request, now) catch _ { return none }
   proof a_sweep_changes_no_verdict(old @limiter, swept, request, verdict, now)
   verdict
 }

@@ -188,8 +188,8 @@ pub fn wait_is_exact(
 
   (id, request) = try service.new_request(first.datagram, first.at)
   refusal = service.answer(first.datagram, first.at)
-  verdict = try service.recent.find(id, first.at)?.verdict
-  holds(proof_only(refusal == protocol.verdict_reply(id, verdict)))
+  Answered { verdict, limits, .. } = copy try service.recent.find(id, first.at)
+  holds(proof_only(refusal == protocol.verdict_reply(id, verdict, limits)))
   if verdict.is_allowed() { return none }
   for arrival in between {
     invariant service.limiter.has_room_for(request, retry.at)

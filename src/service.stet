@@ -6,9 +6,11 @@ import ./limiter { Changes, Limiter, a_sweep_changes_no_verdict, have_distinct_n
 import ./protocol { Problem }
 import ./recent { Recent }
 import ./units { Instant, Name }
-import ./verdict { Kind, Request, Verdict }
+import ./verdict { Kind, Limits, Request, Verdict }
 
-pub type Service { limiter: Limiter, recent: Recent }
+pub type Service { limiter: Limiter, recent: Recent, show_limits: Bool }
+
+data Decision { verdict: Verdict, limits: Limits }
 
 // How tasks share the one Service. They only switch at a wait, and these calls don't wait, so no
 // request, reload or snapshot can interleave with another.
@@ -18,6 +20,7 @@ pub fn Service.new(config: Config) -> Service {
   Service {
     limiter: Limiter.new(config.rules),
     recent: Recent.new(config.retry_window, config.max_remembered),
+    show_limits: config.show_limits,
   }
 }
 
@@ -27,12 +30,15 @@ pub fn Service.reload(edit self, config: Config, now: Instant) -> Changes {
     @limiter.has_changed(old @limiter, config.rules, now)
   }
 
+  claim @show_limits == config.show_limits
+
   // Remembered verdicts keep their replies and their windows.
   claim @recent.window == config.retry_window and @recent.capacity == config.max_remembered
   claim every id: Text {
     every at: Instant { @recent.find(id, at) == (old @recent).find(id, at) }
   }
 
+  @show_limits = config.show_limits
   @recent.change_limits(config.retry_window, config.max_remembered)
   @limiter.change_rules(config.rules, now)
 }
@@ -53,6 +59,17 @@ spec fn Service.is_swept(self, before: Service, now: Instant) -> Bool {
     and @recent.agrees_with(before.recent, now, except_id: none)
 }
 
+// Whether `limits` is what the setting calls for, beside a verdict that has just been settled.
+spec fn Service.shows(
+  self,
+  limits: Limits,
+  verdict: Verdict,
+  request: Request,
+  now: Instant,
+) -> Bool {
+  if @show_limits { @limiter.has_limits(limits, verdict, request, now) } else { limits is :hidden }
+}
+
 // Whether this is `before` after a sweep and a new request, and `verdict` is the right one for it.
 spec fn Service.has_decided(
   self,
@@ -66,7 +83,9 @@ spec fn Service.has_decided(
   verdict.is_allowed() == before.limiter.has_room_for(request, now)
     and before.limiter.is_described_by(verdict, request, now)
     and (verdict.is_allowed() or @limiter.keeps_promise(verdict, request, now))
-    and @recent.holds(id, request, verdict, now)
+    and @recent.find(id, now) is some(kept)
+    and @shows(kept.limits, verdict, request, now)
+    and @recent.holds(id, request, verdict, kept.limits, now)
     and @recent.agrees_with(before.recent, now, except_id: id)
     and any swept: Limiter {
       swept.is_swept(before.limiter, now)
@@ -80,6 +99,7 @@ pub fn Service.answer(edit self, datagram: [u8], now: Instant) -> Text? {
   // No datagram makes the server forget or change a verdict before its retry window ends.
   claim @recent.keeps_all_of(old @recent, now)
 
+  claim @show_limits == old @show_limits
   claim if protocol.parse(datagram) returns none { result is none and identical(self, old self) }
 
   // Only a new request's verdict charges or counts anything.
@@ -90,13 +110,13 @@ pub fn Service.answer(edit self, datagram: [u8], now: Instant) -> Text? {
         @is_swept(old self, now)
           and result
             == if original.request == request {
-              protocol.verdict_reply(id, original.verdict)
+              protocol.verdict_reply(id, original.verdict, original.limits)
             } else {
               protocol.error_reply(id, :id_in_use)
             }
       } else if @recent.find(id, now) is some(new) {
         @has_decided(old self, id, request, new.verdict, now)
-          and result == protocol.verdict_reply(id, new.verdict)
+          and result == protocol.verdict_reply(id, new.verdict, new.limits)
       } else {
         @is_swept(old self, now)
           and result == protocol.error_reply(id, :busy)
@@ -146,7 +166,7 @@ pub fn Service.answer(edit self, datagram: [u8], now: Instant) -> Text? {
   spec swept = @limiter
   match message.command {
     :check(request) => {
-      verdict = @check(message.id, request, now) catch problem {
+      Decision { verdict, limits } = @check(message.id, request, now) catch problem {
         return protocol.error_reply(message.id, problem)
       }
 
@@ -156,7 +176,7 @@ pub fn Service.answer(edit self, datagram: [u8], now: Instant) -> Text? {
         a_sweep_changes_no_verdict(old @limiter, swept, request, verdict, now)
       }
 
-      protocol.verdict_reply(message.id, verdict)
+      protocol.verdict_reply(message.id, verdict, limits)
     }
     :stats(rule) => {
       counts = @limiter.counts(rule) else return protocol.error_reply(message.id, :unknown_rule)
@@ -167,10 +187,13 @@ pub fn Service.answer(edit self, datagram: [u8], now: Instant) -> Text? {
 }
 
 // A retransmission is known by its id and not by its sender, whose port may have changed.
-fn Service.check(edit self, id: Name, request: Request, now: Instant) -> Verdict fails Problem {
+fn Service.check(edit self, id: Name, request: Request, now: Instant) -> Decision fails Problem {
   // A retransmission gets the original verdict, and changes no budget and no count.
   claim if (old @recent).find(id, now) is some(original) and original.request == request {
-    succeeds and result == original.verdict and identical(self, old self)
+    succeeds
+      and result.verdict == original.verdict
+      and result.limits == original.limits
+      and identical(self, old self)
   }
 
   // A different request can't use its id.
@@ -184,21 +207,23 @@ fn Service.check(edit self, id: Name, request: Request, now: Instant) -> Verdict
       fails :busy
     } else {
       succeeds
-        and result.is_allowed() == (old @limiter).has_room_for(request, now)
-        and (old @limiter).is_described_by(result, request, now)
-        and @limiter.has_settled(old @limiter, request, result, now)
-        and @limiter.has_recorded(old @limiter, request, result, now)
+        and result.verdict.is_allowed() == (old @limiter).has_room_for(request, now)
+        and (old @limiter).is_described_by(result.verdict, request, now)
+        and @limiter.has_settled(old @limiter, request, result.verdict, now)
+        and @limiter.has_recorded(old @limiter, request, result.verdict, now)
+        and @shows(result.limits, result.verdict, request, now)
     }
   }
 
   // The wait that it's told is exact.
-  claim if succeeds and (old @recent).find(id, now) is none and not result.is_allowed() {
-    @limiter.keeps_promise(result, request, now)
+  claim if succeeds and (old @recent).find(id, now) is none and not result.verdict.is_allowed() {
+    @limiter.keeps_promise(result.verdict, request, now)
   }
 
   // A new verdict is remembered for exactly one window, and no other is touched.
   claim if succeeds and (old @recent).find(id, now) is none {
-    @recent.holds(id, request, result, now) and @recent.has_taken(old @recent, result.kind(), now)
+    @recent.holds(id, request, result.verdict, result.limits, now)
+      and @recent.has_taken(old @recent, result.verdict.kind(), now)
   }
 
   claim @recent.agrees_with(old @recent, now, except_id: id)
@@ -209,7 +234,7 @@ fn Service.check(edit self, id: Name, request: Request, now: Instant) -> Verdict
 
   if @recent.find(id, now) is some(answered) {
     if answered.request != request { fail :id_in_use }
-    return answered.verdict
+    return Decision { verdict: answered.verdict, limits: answered.limits }
   }
 
   verdict = @limiter.verdict(request, now)
@@ -217,6 +242,7 @@ fn Service.check(edit self, id: Name, request: Request, now: Instant) -> Verdict
   // Making room by forgetting a verdict early would charge its retransmission again.
   if not @recent.has_room(verdict.kind()) { fail :busy }
   @limiter.settle(request, verdict, now) catch _ { fail Problem.busy }
-  @recent.remember(id, request, verdict, now)
-  verdict
+  limits = if @show_limits { @limiter.limits(request, verdict, now) } else { Limits.hidden }
+  @recent.remember(id, request, verdict, limits, now)
+  Decision { verdict, limits }
 }

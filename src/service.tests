@@ -1,3 +1,5 @@
+import codec
+
 fn service_with(file: Str) -> Service { Service.new(config.parse(file)) }
 
 const hourly = `
@@ -201,6 +203,65 @@ test "a trial rule tracks a newcomer as soon as any budget is full again" {
     == "counts s1 checked=22 over=1 over_but_allowed=1 untracked=0"
 }
 
+fn showing(rules: Str) -> Service {
+  service_with("\{\"show_limits\": true, \"rules\": [{rules}]}")
+}
+
+const ten_in_ten = `{"name": "u", "per": "user", "limit": 10, "refills_in": "10s"}`
+
+test "with show_limits, verdicts give the limit and the time until it's left, and nothing else does" {
+  var service = showing(ten_in_ten)
+  expect service.ask("check a1 ann t x 0", 0)
+    == "allow a1 budget=u left=10 wait_ms=0 limit=10 full_ms=0"
+  expect service.ask("check a2 ann t x 8", 10)
+    == "allow a2 budget=u left=2 wait_ms=0 limit=10 full_ms=8000"
+  expect service.ask("check a3 ann t x 5", 260)
+    == "refuse a3 budget=u left=2 wait_ms=2750 limit=10 full_ms=7750"
+  expect service.ask("check a4 ann t x -1", 260) == "error a4 bad_request"
+  expect service.ask("stats s1 u", 260)
+    == "counts s1 checked=3 over=1 over_but_allowed=0 untracked=0"
+}
+
+test "full_ms is rounded up, and a refusal for good has it too" {
+  var service = showing(`{"name": "u", "per": "user", "limit": 3, "refills_in": "1s"}`)
+  expect service.ask("check b1 ann t x 1", 0)
+    == "allow b1 budget=u left=2 wait_ms=0 limit=3 full_ms=334"
+  expect service.ask("check b2 bob t x 4", 0)
+    == "refuse b2 budget=u left=3 wait_ms=never limit=3 full_ms=0"
+  expect service.ask("check b3 ann t x 4", 34)
+    == "refuse b3 budget=u left=2 wait_ms=never limit=3 full_ms=300"
+}
+
+test "the limits are the named budget's, and a scheduled one is full at its reset" {
+  plan = `{"name": "plan", "per": "team", "limit": 12, "resets_every": "month"}`
+  var service = showing("{ten_in_ten}, {plan}")
+  now = 31 * 86_400_000 - 60_000  // The last minute of January.
+  expect service.ask("check c1 ann red x 8", now)
+    == "allow c1 budget=u left=2 wait_ms=0 limit=10 full_ms=8000"
+  expect service.ask("check c2 bob red x 3", now + 1)
+    == "allow c2 budget=plan left=1 wait_ms=0 limit=12 full_ms=59999"
+  expect service.ask("check c3 cy red x 2", now + 2)
+    == "refuse c3 budget=plan left=1 wait_ms=59998 limit=12 full_ms=59998"
+}
+
+test "a trial rule's limits aren't shown, and a limit of 0 is always full" {
+  off = `{"name": "off", "per": "global", "actions": ["export"], "limit": 0, "refills_in": "1s"}`
+  var service = showing(ten_in_ten.replace("}", `, "trial": true}, `) + off)
+  expect service.ask("check d1 ann t x 1", 0)
+    == "allow d1 budget=- left=- wait_ms=0 limit=- full_ms=-"
+  expect service.ask("check d2 ann t export 1", 0)
+    == "refuse d2 budget=off left=0 wait_ms=never limit=0 full_ms=0"
+}
+
+test "full_ms is exact for the largest budget" {
+  var service =
+    showing(`{"name": "u", "per": "user", "limit": 1000000000000, "refills_in": "366d"}`)
+  expect service.ask("check e1 ann t x 1000000000000", 0)
+    == "allow e1 budget=u left=0 wait_ms=0 limit=1000000000000 full_ms=31622400000"
+  expect service.ask("check e2 bob t x 1", 0)
+    == "allow e2 budget=u left=999999999999 wait_ms=0 limit=1000000000000 full_ms=1"
+}
+
 test "no datagram stops the server" (command: Bool, rest: List<u8>, now: Instant) {
   var service = service_with(hourly)
   _ = service.answer(concat([if command { "check r1 " } else { "" }, rest]), now)
@@ -284,6 +345,31 @@ test "a record that doesn't follow from the earlier ones isn't replayed" {
       :meter(1, "ann", service.limiter.ledgers[0].meter("ann")),
     )
   )
+}
+
+// The server wrote these under `hourly` before it had show_limits: a snapshot with r1 and r2, and
+// then the record of r3.
+const saved_before_show_limits: [Str] = [
+  "c22f278397042f27f02e19d007a106df30fc58b9733299efe6d1f346686f75726c791a40420f00821a89eeeb",
+  "c1cd56c00c9a03c08a3ee01a40420f14c27ae200844305f963d76f4cf100010200c383da0043616e6e82c804",
+  "ab1c0100c20918427231831837134ad68b848a3e64dbf1df9bea43616e6e01437265644673656172636819d0",
+  "07c2830646686f75726c7902c20918427232831837134ad68b848a3e64dbf1df9bea43616e6e034372656446",
+  "73656172636819da07c3a23546686f75726c79021a76ee36",
+  "c4d68b427233848a3e64dbf1df9bea43616e6e014372656446736561726368c2830646686f75726c7901181e",
+]
+
+test "what was saved before show_limits still opens, and its verdicts keep their replies" {
+  var service = showing("")
+  saved = codec.from_hex(saved_before_show_limits.join("")) else panic("not hex")
+  for record in decode_chunk(saved) else panic("unreadable") { expect service.replay(record) }
+
+  _ = service.reload(Config { ..config.parse(hourly), show_limits: true }, 40)
+  expect service.ask("check r1 ann red search 1", 40) == "allow r1 budget=hourly left=2 wait_ms=0"
+  expect service.ask("check r2 ann red search 3", 40)
+    == "refuse r2 budget=hourly left=2 wait_ms=3599990"
+  expect service.ask("check r3 ann red search 1", 40) == "allow r3 budget=hourly left=1 wait_ms=0"
+  expect service.ask("check r4 ann red search 1", 40)
+    == "allow r4 budget=hourly left=0 wait_ms=0 limit=3 full_ms=3599960"
 }
 
 test "a large snapshot is split into chunks, and loses nothing" {
