@@ -335,6 +335,61 @@ test "a reload forgets no verdict, and each keeps the window that it was given w
   })
 }
 
+fn plan_file(limit: Int, show_limits: Bool) -> Text {
+  file_of(plan(limit), "\"retry_window\": \"1m\", \"show_limits\": {show_limits}")
+}
+
+test "SIGHUP turns show_limits on and off, and a limit of 0 is full whatever was used" {
+  scenarios.run(main, settings: arguments, files: [("rules.json", file_of(plan(100)))], () => {
+    udp_connect_to("app", 8090)
+    expect ask("check f1 ann red x 80") == "allow f1 budget=plan left=20 wait_ms=0\n"
+    expect reload(plan_file(50, show_limits: true)) == one_kept
+    (reply, asked_at) = ask_timed("check f2 ann red x 0")
+    full_ms = reply.trim().strip_prefix("allow f2 budget=plan left=0 wait_ms=0 limit=50 full_ms=")
+    full_at = Moment.epoch() + asked_at + Duration.from_ms(full_ms?.to_int() else panic("{reply}"))
+    expect "{full_at}".starts_with("2027-04-01T00:00:00.00")  // The trip takes a few ms.
+
+    expect reload(plan_file(0, show_limits: true)) == one_kept
+    expect ask("check f3 ann red x 0")
+      == "allow f3 budget=plan left=0 wait_ms=0 limit=0 full_ms=0\n"
+    expect reload(plan_file(200, show_limits: false)) == one_kept
+    expect ask("check f4 ann red x 0") == "allow f4 budget=plan left=120 wait_ms=0\n"
+  })
+}
+
+test "the server doesn't start if show_limits is neither true nor false" {
+  file = file_of(plan(100), `"show_limits": "yes"`)
+  scenarios.run(main, autostart: false, files: [("rules.json", file)], () => {
+    result = scenarios.run_command(arguments.join(" "))
+    expect result.exit_code == 2 and result.stderr.contains("show_limits")
+  })
+}
+
+test "a retransmission keeps its first reply when show_limits changes, and through restarts" {
+  was_on = each(true, false)
+  with_saving_server(plan_file(100, show_limits: was_on), () => {
+    requests: List<Text> = ["check r1 ann red x 80", "check r2 ann red x 30"]
+    replies = requests.map(request => ask(request))
+    expect replies.all(reply => reply.contains(" limit=100 full_ms=") == was_on)
+
+    changed = plan_file(90, show_limits: not was_on)
+    if each(true, false) {
+      expect reload(changed) == one_kept
+      expect requests.map(request => ask(request)) == replies
+    } else {
+      write_file("rules.json", changed)
+    }
+
+    // The first start replays the log, and the second reads a snapshot.
+    for i in 0..2 {
+      kill()
+      start([])
+      expect requests.map(request => ask(request)) == replies
+      expect ask("check n{i} ann red x 1").contains(" limit=90 full_ms=") == not was_on
+    }
+  })
+}
+
 // `plan` and `all` always lose the same amount, unless a request is charged to only one.
 fn plan_and_all() -> Text {
   all = plan(101).replace("plan", "all").replace("team", "global")

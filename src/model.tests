@@ -37,6 +37,7 @@ type Step =
   | set_period(index: Small, period: ShortPeriod?)
   | set_max_owners(index: Small, max_owners: FewOwners?)
   | set_window(ms: ShortPeriod, max_remembered: FewVerdicts?)
+  | set_show_limits(Bool)
 
 data Charge { rule: Int, owner: Int, cost: Int, at: Int }
 data Sent { id: Int, ask: Ask, at: Int, window_ms: Int, reply: Text }
@@ -47,6 +48,7 @@ type Model {
   max_remembered: FewVerdicts?,
   tallies: List<Tally>,
   window_ms: Int = 6,
+  show_limits: Bool = false,
   charges: List<Charge> = [],
   sent: List<Sent> = [],  // The requests that got a verdict of their own.
 }
@@ -115,6 +117,10 @@ fn Model.change(edit self, step: Step, now: Int) {
       @max_remembered = max_remembered
       return
     }
+    :set_show_limits(is_on) => {
+      @show_limits = is_on
+      return
+    }
     else => panic("this step changes no rule")
   }
 
@@ -129,6 +135,15 @@ fn Model.wait(self, index: Int, ask: Ask, now: Int) -> Int? {
 
   wait = 60_000 - now % 60_000
   if ask.cost <= @left(index, ask, now + wait) { wait } else { none }
+}
+
+// What follows the wait, in a reply that names the rule at `index`, or none.
+fn Model.limits(self, index: Int?, ask: Ask, now: Int) -> Text {
+  if not @show_limits { return "" }
+  named = index else return " limit=- full_ms=-"
+  limit = @rules[named].limit
+  full_ms = @wait(named, Ask { ..ask, cost: limit }, now) else panic("it's never full")
+  " limit={limit} full_ms={full_ms}"
 }
 
 // Whether the charge is a new owner's, while too many have a partly spent budget.
@@ -183,13 +198,15 @@ fn Model.decide(edit self, id: Int, ask: Ask, now: Int) -> Text? {
 
   if is_allowed {
     tightest = enforced.sorted_by(i => @left(i, ask, now)).first()
-      else return "allow {id} budget=- left=- wait_ms=0\n"
-    return "allow {id} budget=r{tightest} left={@left(tightest, ask, now)} wait_ms=0\n"
+      else return "allow {id} budget=- left=- wait_ms=0{@limits(none, ask, now)}\n"
+    limits = @limits(tightest, ask, now)
+    return "allow {id} budget=r{tightest} left={@left(tightest, ask, now)} wait_ms=0{limits}\n"
   }
 
   slowest = enforced.sorted_by(i => -(@wait(i, ask, now) else 1_000_000))[0]
   wait = @wait(slowest, ask, now).map(ms => "{ms}") else "never"
-  "refuse {id} budget=r{slowest} left={@left(slowest, ask, now)} wait_ms={wait}\n"
+  limits = @limits(slowest, ask, now)
+  "refuse {id} budget=r{slowest} left={@left(slowest, ask, now)} wait_ms={wait}{limits}\n"
 }
 
 fn Model.rules_file(self) -> Text {
@@ -206,7 +223,8 @@ fn Model.rules_file(self) -> Text {
   })
 
   limit = @max_remembered.map(most => "\"max_remembered\": {most}, ") else ""
-  "\{{limit}\"retry_window\": \"{@window_ms}ms\", \"rules\": [{entries.join(", ")}]}"
+  show = if @show_limits { `"show_limits": true, ` } else { "" }
+  "\{{limit}{show}\"retry_window\": \"{@window_ms}ms\", \"rules\": [{entries.join(", ")}]}"
 }
 
 // What a server would have saved.
@@ -353,6 +371,20 @@ test "every reply is the model's through restarts" (seed: u32, periods: [ShortPe
   var rng = random.new(seed), steps = long_run(seed, owners: 3)
   for _ in 0..10 {
     for step in [random_change(edit rng), :take_snapshot, :restart] {
+      steps.insert(rng.below(steps.size), step)
+    }
+  }
+
+  compare_with_model(mixed_rules(periods), none, steps)
+}
+
+test "every reply is the model's while show_limits changes, through restarts" (
+  seed: u32,
+  periods: [ShortPeriod; 2],
+) {
+  var rng = random.new(seed), steps = long_run(seed, owners: 3)
+  for i in 0..10 {
+    for step in [random_change(edit rng), :set_show_limits(i % 3 > 0), :take_snapshot, :restart] {
       steps.insert(rng.below(steps.size), step)
     }
   }

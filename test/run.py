@@ -31,14 +31,25 @@ def the_advised_wait_is_enough():
                 assert ask(client, f"check b{i} ann red search 5").startswith("allow")
 
 
-def the_largest_request_is_answered_after_noise():
+def the_whole_limit_is_left_after_full_ms():
+    with server(show_limits=True, rules=[steady("user", "user", 7, "50ms")]), connect() as client:
+        for i in range(20):
+            reply = ask(client, f"check a{i} ann red search {1 + i % 7}")
+            time.sleep(int(reply.rpartition(" full_ms=")[2]) / 1000)
+            reply = ask(client, f"check b{i} ann red search 0")
+            assert reply == f"allow b{i} budget=user left=7 wait_ms=0 limit=7 full_ms=0", reply
+
+
+def the_largest_request_is_answered_after_noise(show_limits):
     name, most = "n" * 255, 10**12
-    with server(rules=[steady(name, "user", most)]), connect() as client:
+    limits = f" limit={most} full_ms=31622400000" if show_limits else ""
+    rules = [steady(name, "user", most)]
+    with server(show_limits=show_limits, rules=rules), connect() as client:
         noise = random.Random(1)
         for size in [0, 1, 2048, 2049, 65_507]:
             client.send(noise.randbytes(size))
         reply = ask(client, f"check {name} {name} {name} {name} {most}\r\n")
-        assert reply == f"allow {name} budget={name} left=0 wait_ms=0", reply
+        assert reply == f"allow {name} budget={name} left=0 wait_ms=0{limits}", reply
 
 
 def full_tables_forget_nothing():
@@ -61,5 +72,7 @@ def full_tables_forget_nothing():
 
 twenty_servers_that_send_everything_twice_share_one_budget()
 the_advised_wait_is_enough()
-the_largest_request_is_answered_after_noise()
+the_whole_limit_is_left_after_full_ms()
+the_largest_request_is_answered_after_noise(show_limits=False)
+the_largest_request_is_answered_after_noise(show_limits=True)
 full_tables_forget_nothing()
