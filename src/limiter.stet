@@ -292,7 +292,7 @@ pub proof fn an_unchanged_rule_keeps_its_budgets(
   }
 }
 
-spec fn Limiter.has_distinct_names(self) -> Bool {
+pub spec fn Limiter.has_distinct_names(self) -> Bool {
   every j, ledger in @ledgers {
     every i in 0..j { @ledgers[i].rule.name != ledger.rule.name }
   }

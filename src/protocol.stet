@@ -86,6 +86,12 @@ fn ending(limits: Limits) -> Text {
   }
 }
 
+// Showing limits changes none of a reply's other words.
+pub proof fn limits_are_only_added(id: Name, verdict: Verdict, limits: Limits) {
+  spec plain = verdict_reply(id, verdict, :hidden).bytes
+  claim verdict_reply(id, verdict, limits).bytes == plain[..plain.size - 1] + ending(limits).bytes
+}
+
 pub fn counts_reply(id: Name, counts: Counts) -> Text {
   claim not is_allowing(result) and not is_refusing(result)
 

@@ -211,6 +211,41 @@ pub fn wait_is_exact(
   protocol.is_allowing(reply) == has_waited
 }
 
+// If nobody spends from the budget that a reply names, all of its limit is left once `full_ms` has
+// passed, and no sooner.
+pub fn full_ms_is_exact(
+  edit service: Service,
+  first: Arrival,
+  between: [Arrival],
+  end: Instant,
+) -> Bool? {
+  require is_in_order(first.at, between, end)
+  proved require service.show_limits and service.limiter.has_distinct_names()
+
+  claim result != false
+
+  (id, request) = try service.new_request(first.datagram, first.at)
+  reply = service.answer(first.datagram, first.at)
+  Answered { verdict, limits, .. } = copy try service.recent.find(id, first.at)
+  holds(proof_only(reply == protocol.verdict_reply(id, verdict, limits)))
+  name = try verdict.budget()
+  :shown(limit, full_ms) = limits else return false
+  index = service.limiter.ledgers.find_where(ledger => ledger.rule.name == name) else return false
+  rule = copy service.limiter.ledgers[index].rule
+  owner = rule.owner(request)
+  has_waited = end - first.at >= full_ms
+  for arrival in between {
+    invariant service.limiter.ledgers.get(index) is some(ledger)
+      and ledger.rule == rule
+      and (ledger.left(owner, end) == limit) == has_waited
+
+    if cost_to(rule, owner, service.grant(arrival)) > 0 { return none }
+  }
+
+  left = rule.budget.left(service.limiter.ledgers[index].meter(owner), end)
+  limit == rule.budget.limit and (left == limit) == has_waited
+}
+
 // A retransmission within the window gets the first reply, byte for byte, and costs nothing.
 pub fn retransmission_is_free(
   edit service: Service,

@@ -304,6 +304,13 @@ test "the proof about waits covers a run with every kind of datagram" {
   expect wait_is_exact(edit service, first, other_traffic(), retry) == true
 }
 
+test "the proof about full_ms covers a run with every kind of datagram" {
+  var service = service_with(hourly.replace(`"rules"`, `"show_limits": true, "rules"`))
+  _ = service.ask("check r1 ann red search 2", 0)
+  first = arrival("check r2 ann red search {each(1, 2, 4)}", 0)
+  expect full_ms_is_exact(edit service, first, other_traffic(), each(3_599_999, 3_600_000)) == true
+}
+
 test "the proof about overspending adds up what each owner was newly allowed" {
   var service = service_with(hourly)
   (owner, spent) = each(("ann", 2), ("bob", 3), ("cat", 0))
