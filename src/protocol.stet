@@ -61,6 +61,7 @@ pub fn verdict_reply(id: Name, verdict: Verdict, limits: Limits) -> Text {
     result.ends_with(" wait_ms={wait_ms}{ending(limits)}")
   }
 
+  claim if limits is :no_budget { result.ends_with(" limit=- full_ms=-\n") }
   claim if limits is :shown(limit, full_ms) {
     result.ends_with(" limit={limit} full_ms={full_ms}\n")
   }
