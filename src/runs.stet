@@ -211,6 +211,20 @@ pub fn wait_is_exact(
   protocol.is_allowing(reply) == has_waited
 }
 
+proof fn other_traffic_changes_no_refill(
+  before: Ledger,
+  grant: Request?,
+  now: Instant,
+  after: Ledger,
+  owner: Str,
+  later: Instant,
+) {
+  require is_ledger_step(before, grant, now, after) and now <= later
+  require not before.rule.is_trial and cost_to(before.rule, owner, grant) == 0
+
+  claim after.left(owner, later) == before.left(owner, later)
+}
+
 // If nobody spends from the budget that a reply names, all of its limit is left once `full_ms` has
 // passed, and no sooner.
 pub fn full_ms_is_exact(
@@ -239,7 +253,13 @@ pub fn full_ms_is_exact(
       and ledger.rule == rule
       and (ledger.left(owner, end) == limit) == has_waited
 
-    if cost_to(rule, owner, service.grant(arrival)) > 0 { return none }
+    spec before = service.limiter.ledgers[index]
+    grant = service.grant(arrival)
+    if cost_to(rule, owner, grant) > 0 { return none }
+
+    // Even a sweep that forgets this owner's meter leaves the budget as it would have been.
+    spec after = service.limiter.ledgers[index]
+    proof other_traffic_changes_no_refill(before, grant, arrival.at, after, owner, end)
   }
 
   left = rule.budget.left(service.limiter.ledgers[index].meter(owner), end)
