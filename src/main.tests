@@ -520,3 +520,35 @@ test "a folder that can't be used is reported" {
     expect result.exit_code == 1 and result.stderr.starts_with("verdicts: saved: ")
   })
 }
+
+// Runs `action` in its own time, beside others in a `tasks.all`.
+fn after<T>(delay: Duration, action: fn() -> T) -> T {
+  wait(delay)
+  action()
+}
+
+fn fail_syncs(length: Duration) {
+  set_disk_fault(:error, optional: true)
+  wait(length)
+  set_disk_fault(:ok)
+}
+
+test "a failed sync is tried again, whether the request or SIGHUP comes first" {
+  with_saving_server(file_of(plan(100)), () => {
+    expect ask("check a ann red x 1") == "allow a budget=plan left=99 wait_ms=0\n"
+    since = checkpoint()
+    (request_at, sighup_at) = each((1ms, 11ms), (11ms, 1ms))
+    (reply, _, _) = tasks.all(
+      () => after(request_at, () => ask("check b ann red x 1")),
+      () => after(sighup_at, () => reload_config([])),
+      () => fail_syncs(20ms),
+    )
+
+    expect reply == "allow b budget=plan left=98 wait_ms=0\n"
+    wait(2s)
+    expect since.output() == one_kept and since.exit_codes() == []
+    kill()
+    start([])
+    expect ask("check c ann red x 0") == "allow c budget=plan left=98 wait_ms=0\n"
+  })
+}
