@@ -552,3 +552,62 @@ test "a failed sync is tried again, whether the request or SIGHUP comes first" {
     expect ask("check c ann red x 0") == "allow c budget=plan left=98 wait_ms=0\n"
   })
 }
+
+type Millis = Int where 0 <= it <= 900
+
+type Work =
+  | answering
+  | reloading
+  | hourly_snapshot
+  | stopping
+  | first_start
+  | start
+  | start_after_kill
+
+fn ms(count: Millis) -> Duration { Duration.from_ms(count) }
+
+test "syncs that fail for under a second never stop the server, whatever it's doing" (
+  work: Work,
+  work_at: Millis,
+  requests_at: [Millis; 2],
+  failing_at: Millis,
+  failing_for: Millis,
+) {
+  files: [(Str, [u8])] = [("rules.json", file_of(plan(100), `"retry_window": "2h"`))]
+  scenarios.run(main, autostart: work != :first_start, settings: saving, files, () => {
+    for i in 0..2 { udp_connect_to("app-{i}", 8090) }
+    udp_connect_to("app", 8090)
+    if work != :first_start { _ = ask("check early bob blue x 1") }
+    if work == :start { send_sigterm() }
+    if work == :start_after_kill { kill() }
+    if work == :hourly_snapshot { wait(1h - 500ms, jumps: 1) }
+    since = checkpoint()
+    (replies, _, _) = tasks.all(
+      () => tasks.map_index(2, i => after(ms(requests_at[i]), () => {
+        write_bytes("app-{i}", "check r{i} ann red x 1", 3s).bytes().utf8_lossy()
+      })),
+      () => after(ms(work_at), () => match work {
+        :answering | :hourly_snapshot => {}
+        :reloading => reload_config([])
+        :stopping => send_sigterm()
+        :first_start | :start | :start_after_kill => start([])
+      }),
+      () => after(ms(failing_at), () => fail_syncs(ms(failing_for))),
+    )
+
+    wait(3s)
+    expect since.exit_codes() == if work == :stopping { [0] } else { [] }
+    expect since.output().contains(one_kept) == (work == :reloading)
+    if work is :answering | :reloading | :hourly_snapshot { expect not replies.has("") }
+
+    // What it answered was saved, once.
+    if work != :stopping { power_loss() }
+    start([])
+    for i, reply in replies {
+      again = ask("check r{i} ann red x 1")
+      expect reply == "" or reply == again
+    }
+
+    expect ask("check z ann red x 0") == "allow z budget=plan left=98 wait_ms=0\n"
+  })
+}
