@@ -29,6 +29,7 @@ None.
     `full_ms` after the verdict was given, and no sooner.
 15. `show_limits` never changes who is allowed, what is charged or counted, or a reply's `budget`,
     `left` and `wait_ms`.
+16. A sync that succeeds within its second of retries never stops the server, whatever else it's doing.
 
 ## Other rules that a user would notice
 The owner has settled these:
@@ -83,6 +84,6 @@ And these are the program's own choices:
 - Sending several SIGHUPs at once may cause just one reload, of the file as it then is.
 - A server that can't listen leaves the saved rules as they were.
 - A stop saves its time, and so does each snapshot.
-- A sync that fails is tried again for a second before the server gives up.
+- A sync that fails is tried again for a second before the server gives up, even at a start or a stop.
 - Saved requests that wouldn't get their saved verdicts again count as damage. So stop the server
   with SIGTERM, which leaves only a snapshot, before an upgrade that changes how it decides.

@@ -6,6 +6,7 @@ must only panic explicitly
 import cli
 import io
 import net
+import semaphore
 import serving
 import system
 import tasks
@@ -20,6 +21,10 @@ import ./units { Instant }
 // The claims on these two cover every datagram that's sent.
 claim never uses Udp.reply except [serve, serve_and_save]
 claim never uses Udp.send
+
+// A record is only saved, and a snapshot only taken, by the task whose turn it is.
+claim before storage.add(_) inside storage.in_turn { true }
+claim before State.snapshot(_) inside storage.in_turn { true }
 
 data Options is cli.Cli {
   listen: net.Address,  // where application servers send their datagrams
@@ -108,8 +113,12 @@ fn serve_and_save(socket: net.Socket, clock: SteadyClock) fails SocketFailed | s
   }
 
   while receive_batch(socket) is some(batch) {
-    replies = answer_batch(batch, clock.now())
-    storage.sync()
+    replies = storage.in_turn(() => {
+      answers = answer_batch(batch, clock.now())
+      storage.sync()
+      answers
+    }) else break
+
     for reply in replies { _ = Udp.reply(socket, reply.to, reply.text) }
   }
 
@@ -196,12 +205,12 @@ fn read_rules(file: cli.File) -> Config? {
   }
 }
 
-fn reload_on_sighup<E>(file: cli.File, reload: fn(Config) -> Changes fails E) fails E {
+fn reload_on_sighup<E>(file: cli.File, reload: fn(Config) -> Changes? fails E) fails E {
   var handled = 0
   while Reload.wait(handled) is :again(sent) {
     handled = sent
     loaded = read_rules(file) else continue
-    changes = reload(loaded)
+    changes = reload(loaded) else return
     Console.line("reloaded: {changes.kept} kept, {changes.added} added, {changes.removed} removed")
   }
 }
@@ -210,7 +219,7 @@ fn reload_on_sighup<E>(file: cli.File, reload: fn(Config) -> Changes fails E) fa
 fn run_until_stopped<E>(
   options: Options,
   answer: fn() fails SocketFailed | E,
-  reload: concurrent fn(Config) -> Changes fails E,
+  reload: concurrent fn(Config) -> Changes? fails E,
 ) fails SocketFailed | E {
   Console.line("listening on {options.listen}")
   _ = tasks.cancel_when(
@@ -233,16 +242,18 @@ fn run_saved(options: Options, rules: Config, folder: Path) {
   // A server that can't listen doesn't change the saved rules.
   socket = net.listen_udp(options.listen.host, options.listen.port)
   clock = SteadyClock.new(not_before: opened.last_saved_at)
-  with wal.Wal = edit opened.log, State = take opened.service {
+  with wal.Wal = edit opened.log,
+      State = take opened.service,
+      storage.Turns = semaphore.Semaphore.new(1) {
     tasks.cancel_when(
       () => {
-        _ = reload_and_save(rules, clock)
+        _ = storage.in_turn(() => reload_and_save(rules, clock))
         storage.compact()
         storage.mark_started(folder)
         run_until_stopped(
           options,
           () => serve_and_save(socket, clock),
-          new => reload_and_save(new, clock),
+          new => storage.in_turn(() => reload_and_save(new, clock)),
         )
         storage.compact()
       },

@@ -566,6 +566,12 @@ type Work =
 
 fn ms(count: Millis) -> Duration { Duration.from_ms(count) }
 
+// After one change, this returns about half a second before the log's timer makes a snapshot.
+fn wait_for_hourly_snapshot() {
+  wait(1h, jumps: 1)
+  wait(56s)
+}
+
 test "syncs that fail for under a second never stop the server, whatever it's doing" (
   work: Work,
   work_at: Millis,
@@ -580,7 +586,7 @@ test "syncs that fail for under a second never stop the server, whatever it's do
     if work != :first_start { _ = ask("check early bob blue x 1") }
     if work == :start { send_sigterm() }
     if work == :start_after_kill { kill() }
-    if work == :hourly_snapshot { wait(1h - 500ms, jumps: 1) }
+    if work == :hourly_snapshot { wait_for_hourly_snapshot() }
     since = checkpoint()
     (replies, _, _) = tasks.all(
       () => tasks.map_index(2, i => after(ms(requests_at[i]), () => {
@@ -609,5 +615,31 @@ test "syncs that fail for under a second never stop the server, whatever it's do
     }
 
     expect ask("check z ann red x 0") == "allow z budget=plan left=98 wait_ms=0\n"
+  })
+}
+
+test "a request is saved once, though it comes just after any of a snapshot's syncs has failed" {
+  with_saving_server(file_of(plan(100)), () => {
+    _ = ask("check a ann red x 1")
+    wait_for_hourly_snapshot()
+    since = checkpoint()
+    set_disk_fault(:error_after(each(0..=3)))
+    wait(550ms)
+    expect since.was_logged("compaction failed")
+    is_stopping = each(false, true)
+    (reply, _, _) = tasks.all(
+      () => ask("check b ann red x 1"),
+      () => after(5ms, () => if is_stopping { send_sigterm() }),
+      () => after(10ms, () => set_disk_fault(:ok)),
+    )
+
+    // A server that's stopping sends no more replies.
+    allowed = "allow b budget=plan left=98 wait_ms=0\n"
+    expect reply == if is_stopping { "" } else { allowed }
+    expect since.exit_codes() == if is_stopping { [0] } else { [] }
+    if not is_stopping { power_loss() }
+    start([])
+    expect ask("check c ann red x 0") == "allow c budget=plan left=98 wait_ms=0\n"
+    expect ask("check b ann red x 1") == allowed
   })
 }

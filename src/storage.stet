@@ -1,6 +1,7 @@
 // Keeps the state's records in the folder that `--data` names.
 import bytes
 import io
+import semaphore
 import tasks
 import server/wal
 import ./config { Config }
@@ -12,27 +13,66 @@ pub data Failure { reason: LogLine }
 
 pub data Opened { log: wal.Writer, service: Service, last_saved_at: Instant? }
 
+// How long a step that the disk fails is tried again. The log does as much for a record's sync.
+const retry_time = 1s
+const retry_delay = 50ms
+
+// Tries again after each failure that may pass. The last try begins once `retry_time` is over,
+// however long the others took.
+fn keep_trying<T, E>(attempt: fn() -> T fails E, may_pass: fn(E) -> Bool) -> T fails E {
+  var first_failed_at: MonotonicTime? = none
+  loop {
+    is_last = first_failed_at is some(at) and Clock.monotonic() - at >= retry_time
+    return attempt() catch e {
+      first_failed_at = first_failed_at else Clock.monotonic()
+      if is_last or not may_pass(e) or tasks.sleep(retry_delay) is not :woke { fail e }
+      continue
+    }
+  }
+}
+
+// It has one permit, which `in_turn` takes.
+pub shared port Turns = semaphore.Semaphore
+
+// Runs `work` while no other task changes the state or takes a snapshot. So a change can wait for
+// the log to take its record, and nothing gets between the two. Returns none if it's canceled
+// first.
+pub fn in_turn<R: Owned, E>(work: fn() -> R fails E) -> R? fails E {
+  semaphore.with_permit(Turns, () => {
+    // The turn before may have failed, and left a change that the log lacks.
+    if tasks.is_canceled() { none } else { some(work()) }
+  }) catch tasks.CancelReason(_) {
+    none
+  }
+}
+
 // Locks the folder and replays what it holds. A new folder starts with `config`, and any other with
 // the rules that were saved.
 pub fn open(folder: Path, config: Config) -> Opened fails Failure {
+  var opened = keep_trying(() => replay(folder, config), e => e.cause is :other | :full) catch e {
+    fail Failure { reason: e.detail() }
+  }
+
+  if opened.last_saved_at is none
+      and (io.exists(marker(folder)) catch e { fail Failure { reason: "{e}" } }) {
+    fail Failure { reason: "the journal is damaged, since it has lost all that was saved" }
+  }
+
+  opened.log.allow_blocking_syncs()
+  opened
+}
+
+fn replay(folder: Path, config: Config) -> Opened {
   var service = Service.new(config), last_saved_at: Instant? = none
-  var log = wal.open(folder, "journal", chunk => {
+  log = wal.open(folder, "journal", chunk => {
     for record in decode_chunk(chunk) else return false {
       if not service.replay(record) { return false }
       last_saved_at = record.time() else last_saved_at
     }
 
     true
-  }) catch e {
-    fail Failure { reason: e.detail() }
-  }
+  })
 
-  if last_saved_at is none
-      and (io.exists(marker(folder)) catch e { fail Failure { reason: "{e}" } }) {
-    fail Failure { reason: "the journal is damaged, since it has lost all that was saved" }
-  }
-
-  log.allow_blocking_syncs()
   Opened { log, service, last_saved_at }
 }
 
@@ -41,14 +81,21 @@ fn marker(folder: Path) -> Path { "{folder}/started" }
 
 // Call this once something has been saved, and before any verdict is given.
 pub fn mark_started(folder: Path) fails Failure {
-  io.save(marker(folder), "") catch e { fail Failure { reason: "{e}" } }
+  keep_trying(() => io.save(marker(folder), ""), e => e.reason is :other | :full) catch e {
+    fail Failure { reason: "{e}" }
+  }
 }
 
 // Syncs records, and now and then replaces them with a snapshot, until it's canceled.
 pub fn run_writer(now: concurrent fn() -> Instant) {
   wal.run_writer(
     checkpoint => {
-      for chunk in take State.snapshot(now()) {
+      chunks = in_turn(() => {
+        checkpoint.set_last_seq(wal.last_seq())
+        State.snapshot(now())
+      }) else return false
+
+      for chunk in take chunks {
         checkpoint.put(chunk)
         if not checkpoint.yield_now() { return false }
       }
@@ -59,15 +106,21 @@ pub fn run_writer(now: concurrent fn() -> Instant) {
   )
 }
 
-// There must be no wait between a change and this call. A snapshot that was taken in between would
-// already have the change, and a restart would make it twice.
+// Call this in the same turn as the change. A snapshot that was taken in between would already have
+// the change, and a restart would make it twice.
 pub fn add(records: [Record]) fails Failure {
   claim if succeeds { records.is_empty() or wal.write returned _ }
 
   if records.is_empty() { return }
   var chunk = List<u8>()
   for record in records { bytes.encode_to(record, edit chunk) }
-  _ = wal.write(chunk) catch reason { fail Failure { reason: "saving failed: {reason}" } }
+
+  // The log refuses records for a moment after any sync has failed, even one of its own.
+  _ = tasks.uncanceled(forever, () => {
+    keep_trying(() => wal.write(chunk), reason => reason is :busy | :full)
+  }) catch reason {
+    fail Failure { reason: "saving failed: {reason}" }
+  }
 }
 
 // Waits until all that has been added would survive a power cut.
@@ -82,7 +135,9 @@ pub fn sync() fails Failure {
 }
 
 // Replaces all of the records with a snapshot.
-pub fn compact() fails Failure {
+pub fn compact() fails Failure { keep_trying(try_to_compact, _ => true) }
+
+fn try_to_compact() fails Failure {
   if not wal.checkpoint_now() {
     fail Failure { reason: "saving failed: a snapshot couldn't be written" }
   }
