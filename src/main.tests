@@ -643,3 +643,26 @@ test "a request is saved once, though it comes just after any of a snapshot's sy
     expect ask("check b ann red x 1") == allowed
   })
 }
+
+test "a retransmission is free though it waits for a reload that's longer than its window" {
+  with_saving_server(file_of(plan(100), `"retry_window": "1s"`), () => {
+    first = "allow k budget=plan left=90 wait_ms=0\n"
+    expect ask("check k ann t x 10") == first
+
+    // Work takes no time in a scene, so a slow disk makes the pause.
+    set_disk_fault(:slow(3s))
+    (_, again, _) = tasks.all(
+      () => reload_config([("rules.json", file_of(plan(101), `"retry_window": "1s"`))]),
+      () => after(200ms, () => write_bytes("app", "check k ann t x 10", 10s).bytes().utf8_lossy()),
+      () => after(300ms, () => set_disk_fault(:ok)),
+    )
+
+    expect again == first
+    expect ask("check k2 ann t x 0") == "allow k2 budget=plan left=91 wait_ms=0\n"
+    wait(2s)
+    expect ask("check k ann t x 10") == "allow k budget=plan left=81 wait_ms=0\n"
+    kill()
+    start([])
+    expect ask("check k3 ann t x 0") == "allow k3 budget=plan left=81 wait_ms=0\n"
+  })
+}
