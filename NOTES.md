@@ -30,6 +30,7 @@ None.
 15. `show_limits` never changes who is allowed, what is charged or counted, or a reply's `budget`,
     `left` and `wait_ms`.
 16. A sync that succeeds within its second of retries never stops the server, whatever else it's doing.
+17. No reload makes a retransmission that arrived within its window cost anything.
 
 ## Other rules that a user would notice
 The owner has settled these:
@@ -40,7 +41,8 @@ The owner has settled these:
 - A retry after the advised wait needs a new id, and ids must be unique across all application
   servers. If two use the same one within a window, the second gets `id_in_use`, or if it asks the
   same thing, the first one's verdict at no cost.
-- The retry window runs while the server is stalled, since a datagram is timed when it's read.
+- The retry window runs while the server is stalled, since a datagram is timed when it's read. Only a
+  reload's pause is added to it, and no more than that.
 - There is no sign-in, so anyone who can reach the port can spend any budget.
 - The date is read once, at startup. Setting the clock later changes nothing, and if the date was
   wrong, every reset is off by that much until a restart. With `--data`, a date that's before the last
@@ -61,7 +63,7 @@ The owner has settled these:
 - If a kept rule's limit or refill changes, each owner has the new limit less what they had used,
   rounded up, or 0. It comes back by the new refill, counted from the change. A scheduled budget
   remembers use beyond its limit until its reset, and a steady one doesn't.
-- A remembered verdict keeps its reply and the window that it was given with, whatever changes.
+- A remembered verdict keeps its reply and the window that it was given with, whatever the rules become.
 - With `show_limits`, a verdict also gives the named budget's `limit`, and its `full_ms` after any
   charge. That's 0 whenever `left` equals `limit`, even if a limit of 0 hides use that's remembered.
 
@@ -82,6 +84,10 @@ And these are the program's own choices:
 - A request that's over a budget gets its refusal, and not `busy`, even if a rule is at `max_owners`.
 - A datagram gets no reply if it's over 2,048 bytes, or doesn't begin with a command and a valid id.
 - Sending several SIGHUPs at once may cause just one reload, of the file as it then is.
+- The pause for a bad file of rules is added to windows too. A change of rules at startup isn't a
+  reload, so windows run during it.
+- What a pause adds to a window is for the datagrams that were waiting. A crash drops those, and takes
+  back what was added since the last snapshot.
 - A server that can't listen leaves the saved rules as they were.
 - A stop saves its time, and so does each snapshot.
 - A sync that fails is tried again for a second before the server gives up, even at a start or a stop.

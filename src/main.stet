@@ -4,6 +4,7 @@
 must only panic explicitly
 
 import cli
+import cores
 import io
 import net
 import semaphore
@@ -193,24 +194,46 @@ fn reload_and_save(rules: Config, clock: SteadyClock) -> Changes fails storage.F
   changes
 }
 
-// Says why on standard error if it returns none.
-fn read_rules(file: cli.File) -> Config? {
-  config.parse(io.read(file.path())) catch e {
-    match e {
-      config.BadConfig(bad) => Log.line("verdicts: {file}: {system.unquoted_line(bad.reason)}")
-      io.Error(failure) => Log.line("verdicts: {failure}")
-    }
-
+// Says why on standard error if it can't. Datagrams are answered while it waits for the disk.
+fn read_file(file: cli.File) -> List<u8>? {
+  cores.without_blocking(() => io.read(file.path())) catch e {
+    if e is io.Error(failure) { Log.line("verdicts: {failure}") }
     none
   }
 }
 
-fn reload_on_sighup<E>(file: cli.File, reload: fn(Config) -> Changes? fails E) fails E {
+// Says why on standard error if it returns none.
+fn parse_rules(file: cli.File, contents: [u8]) -> Config? {
+  config.parse(contents) catch bad {
+    Log.line("verdicts: {file}: {system.unquoted_line(bad.reason)}")
+    none
+  }
+}
+
+// Keeps the time that `work` takes from counting against retry windows, since the datagrams that
+// arrive meanwhile are only timed afterward. None may be answered until it returns.
+fn with_windows_paused<R: Owned, E>(clock: SteadyClock, work: fn(Instant) -> R fails E) -> R
+    fails E {
+  began_at = clock.now()
+  done = work(began_at)
+  State.lengthen_windows(began_at, clock.now())
+  done
+}
+
+fn reload_on_sighup<E>(file: cli.File, clock: SteadyClock, reload: fn(Config) -> Changes fails E)
+    fails E {
   var handled = 0
   while Reload.wait(handled) is :again(sent) {
     handled = sent
-    loaded = read_rules(file) else continue
-    changes = reload(loaded) else return
+    contents = read_file(file) else continue
+    some(some(changes)) = storage.in_turn(() => {
+      changed = with_windows_paused(clock, _ => parse_rules(file, contents).map(new => reload(new)))
+
+      // If a table's size was lowered, the next datagram could have a great deal to free.
+      with_windows_paused(clock, now => State.sweep(now))
+      changed
+    }) else continue
+
     Console.line("reloaded: {changes.kept} kept, {changes.added} added, {changes.removed} removed")
   }
 }
@@ -218,12 +241,13 @@ fn reload_on_sighup<E>(file: cli.File, reload: fn(Config) -> Changes? fails E) f
 // Returns at SIGTERM, and fails as soon as `answer` or `reload` does.
 fn run_until_stopped<E>(
   options: Options,
+  clock: SteadyClock,
   answer: fn() fails SocketFailed | E,
-  reload: concurrent fn(Config) -> Changes? fails E,
+  reload: concurrent fn(Config) -> Changes fails E,
 ) fails SocketFailed | E {
   Console.line("listening on {options.listen}")
   _ = tasks.cancel_when(
-    () => tasks.all(answer, () => reload_on_sighup(options.rules, reload)),
+    () => tasks.all(answer, () => reload_on_sighup(options.rules, clock, reload)),
     () => { _ = Signal.wait_for_term() },
   )
 }
@@ -231,8 +255,13 @@ fn run_until_stopped<E>(
 fn run_in_memory(options: Options, rules: Config) {
   socket = net.listen_udp(options.listen.host, options.listen.port)
   clock = SteadyClock.new()
-  with State = Service.new(rules) {
-    run_until_stopped(options, () => serve(socket, clock), new => State.reload(new, clock.now()))
+  with State = Service.new(rules), storage.Turns = semaphore.Semaphore.new(1) {
+    run_until_stopped(
+      options,
+      clock,
+      () => serve(socket, clock),
+      new => State.reload(new, clock.now()),
+    )
   }
 }
 
@@ -252,8 +281,9 @@ fn run_saved(options: Options, rules: Config, folder: Path) {
         storage.mark_started(folder)
         run_until_stopped(
           options,
+          clock,
           () => serve_and_save(socket, clock),
-          new => storage.in_turn(() => reload_and_save(new, clock)),
+          new => reload_and_save(new, clock),
         )
         storage.compact()
       },
@@ -265,7 +295,8 @@ fn run_saved(options: Options, rules: Config, folder: Path) {
 // The exit code is 2 for a bad option or file of rules, and 1 for any other failure.
 fn main() -> u8 {
   options = cli.read<Options>("verdicts")
-  rules = read_rules(options.rules) else return 2
+  contents = read_file(options.rules) else return 2
+  rules = parse_rules(options.rules, contents) else return 2
   _serving = serving.begin()
   {
     if options.data is some(folder) {

@@ -31,7 +31,8 @@ type Step =
   | pass(ms: Small)
   | pass_to_end_of_minute
   | take_snapshot
-  | restart  // The model carries on as if nothing had happened.
+  | restart  // The model carries on, but for the pauses since the last snapshot.
+  | pause_for_reload(ms: Small)
   | replace_rule(index: Small, rule: ModelRule)
   | set_limit(index: Small, limit: Small)
   | set_period(index: Small, period: ShortPeriod?)
@@ -40,7 +41,17 @@ type Step =
   | set_show_limits(Bool)
 
 data Charge { rule: Int, owner: Int, cost: Int, at: Int }
-data Sent { id: Int, ask: Ask, at: Int, window_ms: Int, reply: Text }
+
+data Sent {
+  id: Int,
+  ask: Ask,
+  at: Int,
+  window_ms: Int,
+  reply: Text,
+  paused_ms: Int = 0,
+  saved_pause_ms: Int = 0,
+}
+
 data Tally { checked: Int = 0, over: Int = 0, over_but_allowed: Int = 0, untracked: Int = 0 }
 
 type Model {
@@ -52,6 +63,8 @@ type Model {
   charges: List<Charge> = [],
   sent: List<Sent> = [],  // The requests that got a verdict of their own.
 }
+
+fn Sent.is_in_window(self, now: Int) -> Bool { now - @at <= @window_ms + @paused_ms }
 
 fn ModelRule.covers(self, ask: Ask) -> Bool { @only_action is none or @only_action == ask.action }
 
@@ -163,7 +176,7 @@ fn Model.fits(self, ask: Ask, now: Int) -> Bool {
 }
 
 fn Model.reply(edit self, id: Int, ask: Ask, now: Int) -> Text {
-  in_window = @sent.filter(each => now - each.at <= each.window_ms)
+  in_window = @sent.filter(each => each.is_in_window(now))
   if in_window.first_where(each => each.id == id) is some(original) {
     return if original.ask == ask { original.reply } else { "error {id} id_in_use\n" }
   }
@@ -271,10 +284,22 @@ fn compare_with_model(rules: [ModelRule], max_remembered: FewVerdicts?, steps: [
       }
       :take_snapshot => {
         log = Log.of(service, now)
+        for edit sent in model.sent { sent.saved_pause_ms = sent.paused_ms }
         continue
       }
       :restart => {
         service = log.replay()
+        for edit sent in model.sent { sent.paused_ms = sent.saved_pause_ms }
+        continue
+      }
+      :pause_for_reload(ms) => {
+        for edit sent in model.sent {
+          if sent.is_in_window(now) { sent.paused_ms += ms }
+        }
+
+        service.lengthen_windows(now, now + ms)
+        now += ms
+        service.sweep(now)
         continue
       }
       else => {
@@ -385,6 +410,21 @@ test "every reply is the model's while show_limits changes, through restarts" (
   var rng = random.new(seed), steps = long_run(seed, owners: 3)
   for i in 0..10 {
     for step in [random_change(edit rng), :set_show_limits(i % 3 > 0), :take_snapshot, :restart] {
+      steps.insert(rng.below(steps.size), step)
+    }
+  }
+
+  compare_with_model(mixed_rules(periods), none, steps)
+}
+
+test "every reply is the model's while reloads pause it, through restarts" (
+  seed: u32,
+  periods: [ShortPeriod; 2],
+) {
+  var rng = random.new(seed), steps = long_run(seed, owners: 3)
+  for _ in 0..10 {
+    pause = Step.pause_for_reload(rng.below(6))
+    for step in [random_change(edit rng), pause, pause, :take_snapshot, :restart] {
       steps.insert(rng.below(steps.size), step)
     }
   }

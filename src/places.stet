@@ -1,5 +1,5 @@
 // The places that remembered verdicts of one kind take, until their windows end.
-import ./units { Instant, Name }
+import ./units { Name }
 
 // `keep_until` is the last millisecond of the retry window.
 pub data Expiry { id: Name, keep_until: Int }
@@ -31,7 +31,7 @@ pub spec fn Places.has(self, place: Expiry) -> Bool {
 }
 
 // How many are still taken at that time.
-pub spec fn Places.taken_at(self, at: Instant) -> Int {
+pub spec fn Places.taken_at(self, at: Int) -> Int {
   @queue.items().count(place => at <= place.keep_until)
     + @heap.items().count(place => at <= place.keep_until)
 }
@@ -39,7 +39,7 @@ pub spec fn Places.taken_at(self, at: Instant) -> Int {
 pub fn Places.add(edit self, take place: Expiry) {
   claim @size() == (old self).size() + 1
   claim @has(place) and every other: Expiry { @has(other) or not (old self).has(other) }
-  claim every at: Instant {
+  claim every at: Int {
     @taken_at(at) == (old self).taken_at(at) + Int(at <= place.keep_until)
   }
 
@@ -51,7 +51,7 @@ pub fn Places.add(edit self, take place: Expiry) {
 }
 
 // Frees a place whose window has ended, if there is one.
-pub fn Places.free_expired(edit self, now: Instant) -> Expiry? {
+pub fn Places.free_expired(edit self, now: Int) -> Expiry? {
   claim match result {
     some(freed) => freed.keep_until < now
       and @size() == (old self).size() - 1
@@ -59,7 +59,7 @@ pub fn Places.free_expired(edit self, now: Instant) -> Expiry? {
     none => identical(self, old self) and @taken_at(now) == @size()
   }
 
-  claim every later: Instant {
+  claim every later: Int {
     later < now or @taken_at(later) == (old self).taken_at(later)
   }
 

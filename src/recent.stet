@@ -15,14 +15,23 @@ pub data Answered {
   limits: Limits = :hidden,  // As first sent, since the setting and the budget may have changed.
 }
 
+fn Answered.later_by(take self, ms: Int) -> Answered {
+  keep_until = @keep_until.checked_add(ms) else panic("a saved window ends at no real time")
+  Answered { ..self, keep_until }
+}
+
 pub type Recent {
   pub readonly window: Period,
   pub readonly capacity: Capacity,  // For each kind.
   answers: Map<Name, Answered> = Map(),
   places: [Places; 2] = [Places.new(), Places.new()],  // For each kind.
+
+  // Windows run on a clock that's this far behind the server's, so that one sum lengthens them all.
+  // Each `keep_until` in here is by that clock.
+  paused_ms: Instant = 0,
 }
   // Only a lower capacity can leave it with more of a kind than that.
-  claim every method except [change_limits, restore] { @has_kept_limits(old self) }
+  claim every method except [change_limits, restore, add] { @has_kept_limits(old self) }
 
   // Every verdict has a place of its own kind, and is due to be forgotten, so none can leak.
   claim every id, answered in @answers {
@@ -30,6 +39,8 @@ pub type Recent {
   }
 
 pub fn Recent.new(window: Period, capacity: Capacity) -> Recent { Recent { window, capacity } }
+
+fn Recent.window_time(self, now: Instant) -> Int { now - @paused_ms }
 
 // How many places of this kind it holds, counting those that are due to be freed.
 pub fn Recent.held(self, kind: Kind) -> Int { @places[Int(kind)].size() }
@@ -45,7 +56,7 @@ pub spec fn Recent.has_kept_limits(self, before: Recent) -> Bool {
 
 // How many places of this kind are still taken at that time, if no verdict is given before then.
 pub spec fn Recent.taken_at(self, kind: Kind, at: Instant) -> Int {
-  @places[Int(kind)].taken_at(at)
+  @places[Int(kind)].taken_at(@window_time(at))
 }
 
 // Whether as many verdicts of this kind as it may hold are still in their windows.
@@ -68,7 +79,7 @@ pub spec fn Recent.has_taken(self, before: Recent, new: Kind?, now: Instant) -> 
 
 pub fn Recent.find(self, id: Str, now: Instant) -> read Answered? {
   answered = try @answers.get(id)
-  if now <= answered.keep_until { answered } else { none }
+  if @window_time(now) <= answered.keep_until { answered } else { none }
 }
 
 // Whether every verdict that `before` would find at `now` or later is still found then.
@@ -128,20 +139,24 @@ pub fn Recent.remember(
   // It takes one place of its own kind, for one window, and none of the other kind.
   claim @has_taken(old self, verdict.kind(), now)
 
-  @restore(id, Answered { request, verdict, keep_until: now + @window, limits })
+  @add(id, Answered { request, verdict, keep_until: @window_time(now) + @window, limits })
+}
+
+fn Recent.add(edit self, id: Name, take answered: Answered) {
+  @places[Int(answered.verdict.kind())].add(Expiry { id, keep_until: answered.keep_until })
+  @answers[id] = answered
 }
 
 // Adds a verdict with the window that it was given. A snapshot may have more of them than the
 // capacity, if that was lowered.
 pub fn Recent.restore(edit self, id: Name, take answered: Answered) {
-  @places[Int(answered.verdict.kind())].add(Expiry { id, keep_until: answered.keep_until })
-  @answers[id] = answered
+  @add(id, answered.later_by(-@paused_ms))
 }
 
-// Visits the verdicts that are still in their windows.
-pub fn Recent.each_answer(self, now: Instant, visit: fn(Name, Answered)) {
+// Visits the verdicts that are still in their windows, with `keep_until` by the server's clock.
+pub fn Recent.each_answer(self, now: Instant, visit: fn(Name, take Answered)) {
   for id, answered in @answers {
-    if now <= answered.keep_until { visit(id, answered) }
+    if @window_time(now) <= answered.keep_until { visit(id, answered.later_by(@paused_ms)) }
   }
 }
 
@@ -151,6 +166,24 @@ pub fn Recent.change_limits(edit self, window: Period, capacity: Capacity) {
 
   @window = window
   @capacity = capacity
+}
+
+// Whether every window has just as long left at `to` as it had at `from` in `before`. So none is
+// used up in between, none gains more than that, and none that had ended opens again.
+pub spec fn Recent.is_lengthened(self, before: Recent, from: Instant, to: Instant) -> Bool {
+  every id: Text {
+    every was: Instant {
+      every at: Instant {
+        at - to != was - from or @find(id, at) == before.find(id, was)
+      }
+    }
+  }
+}
+
+pub fn Recent.lengthen_windows(edit self, from: Instant, to: Instant) {
+  claim @is_lengthened(old self, from, to)
+
+  @paused_ms = Instant.of(@paused_ms + to - from) else panic("the clock went back")
 }
 
 pub fn Recent.forget_expired(edit self, now: Instant) {
@@ -174,11 +207,12 @@ fn Recent.forget_oldest(edit self, kind: Kind, now: Instant) {
   claim @has_taken(old self, none, now)
 
   held_before = @held(kind)
+  time = @window_time(now)
   while held_before - @held(kind) < forget_batch or not @has_room(kind) {
-    expired = @places[Int(kind)].free_expired(now) else return
+    expired = @places[Int(kind)].free_expired(time) else return
 
     // The id may have been used again since, for a verdict of either kind that has to stay.
-    if @answers.get(expired.id) is some(answered) and answered.keep_until < now {
+    if @answers.get(expired.id) is some(answered) and answered.keep_until < time {
       @answers.swap_remove(expired.id)
     }
   }

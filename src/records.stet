@@ -129,8 +129,7 @@ fn Service.decide_again(edit self, id: Name, request: Request, now: Instant) -> 
   claim if result is some(verdict) { @has_decided(old self, id, request, verdict, now) }
 
   if @recent.find(id, now) is not none { return none }
-  @recent.forget_expired(now)
-  @limiter.forget_full_meters(now)
+  @sweep(now)
   spec swept = @limiter
   Decision { verdict, .. } = @check(id, request, now) catch _ { return none }
   proof a_sweep_changes_no_verdict(old @limiter, swept, request, verdict, now)

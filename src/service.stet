@@ -14,7 +14,14 @@ data Decision { verdict: Verdict, limits: Limits }
 
 // How tasks share the one Service. They only switch at a wait, and these calls don't wait, so no
 // request, reload or snapshot can interleave with another.
-pub shared port State = Service { answer, answer_and_record, reload, snapshot }
+pub shared port State = Service {
+  answer,
+  answer_and_record,
+  reload,
+  lengthen_windows,
+  sweep,
+  snapshot,
+}
 
 pub fn Service.new(config: Config) -> Service {
   Service {
@@ -41,6 +48,22 @@ pub fn Service.reload(edit self, config: Config, now: Instant) -> Changes {
   @show_limits = config.show_limits
   @recent.change_limits(config.retry_window, config.max_remembered)
   @limiter.change_rules(config.rules, now)
+}
+
+// The time from `from` to `to` doesn't count against any retry window.
+pub fn Service.lengthen_windows(edit self, from: Instant, to: Instant) {
+  claim @recent.is_lengthened(old @recent, from, to)
+  claim identical(self, Service { ..old self, recent: @recent })
+
+  @recent.lengthen_windows(from, to)
+}
+
+// Frees a little of what's no longer needed, or as much as it takes to make a place in each table.
+pub fn Service.sweep(edit self, now: Instant) {
+  claim @is_swept(old self, now)
+
+  @recent.forget_expired(now)
+  @limiter.forget_full_meters(now)
 }
 
 // The kind of place that a new request's verdict needs.
@@ -161,8 +184,7 @@ pub fn Service.answer(edit self, datagram: [u8], now: Instant) -> Text? {
   }
 
   message = try protocol.parse(datagram)
-  @recent.forget_expired(now)
-  @limiter.forget_full_meters(now)
+  @sweep(now)
   spec swept = @limiter
   match message.command {
     :check(request) => {
