@@ -744,3 +744,27 @@ test "a window runs during a stall that isn't a reload" {
     expect again == "allow k budget=plan left=80 wait_ms=0\n"
   })
 }
+
+test "correcting a date that was too early, and restarting, gives nothing back" {
+  with_saving_server(file_of(steady_rule(10, "1h")), () => {
+    send_sigterm()
+    wait(2h)
+    move_clock(-3h)
+    start([])
+    allowed = "allow f1 budget=u left=0 wait_ms=0\n"
+    expect ask("check f1 ann t x 10") == allowed
+    move_clock(3h)
+    refusal = ask("check f2 ann t x 10")
+    expect refusal.starts_with("refuse f2 budget=u left=0 ")
+    if each(true, false) { send_sigterm() } else { kill() }
+    start([])
+    expect ask("check f3 ann t x 0") == "allow f3 budget=u left=0 wait_ms=0\n"
+    expect ask("check f1 ann t x 10") == allowed and ask("check f2 ann t x 10") == refusal
+    expect ask("stats s1 u") == "counts s1 checked=3 over=1 over_but_allowed=0 untracked=0\n"
+
+    send_sigterm()
+    wait(30m)
+    start([])
+    expect ask("check f4 ann t x 0") == "allow f4 budget=u left=5 wait_ms=0\n"
+  })
+}
