@@ -768,3 +768,56 @@ test "correcting a date that was too early, and restarting, gives nothing back" 
     expect ask("check f4 ann t x 0") == "allow f4 budget=u left=5 wait_ms=0\n"
   })
 }
+
+type Hours = Int where 0 <= it <= 30
+type Save = verdict | reload | stop
+type Ending = kill | power_loss | sigterm
+
+// While the server runs, the date is put forward and something is saved. Then it's down for a time.
+data Life { jump: Hours, save: Save, ending: Ending, down: Hours }
+
+test "only time that really passed refills a steady budget or ends a window, however the date jumps" (
+  early_by: Hours,
+  lives: [Life; 2],
+) {
+  slow = steady_rule(100, "100h").replace("}", `, "actions": ["x"]}`)
+  daily = `{"name": "daily", "per": "user", "actions": ["y"], "limit": 1, "resets_every": "day"}`
+  file = file_of("{slow}, {daily}", `"retry_window": "90m"`)
+  with_saving_server(file, () => {
+    send_sigterm()
+    clock_began_at = checkpoint().at
+    move_clock(-1h * early_by)
+    start([])
+    first = ask("check k ann t x 100")
+    _ = ask("check d ann t y 1")
+    var hours_down = 0
+    for i, life in lives {
+      // The first jump is at least enough to put the date right.
+      move_clock(1h * (life.jump + if i == 0 { early_by } else { 0 }))
+      match life.save {
+        :verdict => _ = ask("check save-{i} bob t x 1")
+        :reload => expect reload(file) != ""
+        :stop => send_sigterm()
+      }
+
+      if life.save != :stop {
+        match life.ending {
+          :kill => kill()
+          :power_loss => power_loss()
+          :sigterm => send_sigterm()
+        }
+      }
+
+      wait(1h * life.down, jumps: 1)
+      hours_down += life.down
+      start([])
+      expect ask("check x{i} ann t x 0") == "allow x{i} budget=u left={hours_down} wait_ms=0\n"
+      expect (ask("check k ann t x 100") == first) == (hours_down < 2)
+
+      // Resets still fall by the date at startup.
+      has_reset = checkpoint().at / 86_400_000 > clock_began_at / 86_400_000
+      expect ask("check y{i} ann t y 0")
+        == "allow y{i} budget=daily left={Int(has_reset)} wait_ms=0\n"
+    }
+  })
+}
