@@ -47,6 +47,8 @@ The owner has settled these:
 - The date is read once, at startup. Setting the clock later changes nothing, and if the date was
   wrong, every reset is off by that much until a restart. With `--data`, a date that's before the last
   saved time is ignored, and the clock carries on from that time.
+- If the machine's date had already been put forward by the last save or stop, that jump isn't time
+  down. It refills no steady budget and ends no window, but resets still fall by the date at startup.
 - A cost above a budget's whole limit is refused with the wait `never`.
 - For a refusal, the tightest budget is the one with the longest wait. Otherwise it's the one with the
   fewest units left.

@@ -173,6 +173,40 @@ pub spec fn Budget.is_carried_over(
   }
 }
 
+// Returns the meter once the clock has jumped from `from` to `to`, with no time passing.
+pub fn Budget.skip(self, meter: Meter, from: Instant, to: Instant) -> Meter {
+  claim @has_skipped(result, meter, from, to)
+
+  match @refill {
+    :steady(_) => Meter { used: @used_at(meter, from), since: to }
+    :reset(_) => meter
+  }
+}
+
+// Whether a steady budget has just what it had before the jump, and refills from its end. A
+// scheduled one goes by the date, so it's untouched.
+pub spec fn Budget.has_skipped(
+  self,
+  after: Meter,
+  before: Meter,
+  from: Instant,
+  to: Instant,
+) -> Bool {
+  match @refill {
+    :steady(_) => @refills_from(after, @credit_at(before, from), to)
+    :reset(_) => after == before
+  }
+}
+
+// Whether a steady budget's meter has this credit at `now`, and earns the rest from then on.
+spec fn Budget.refills_from(self, meter: Meter, credit: Int, now: Instant) -> Bool {
+  every later: Instant {
+    if later >= now {
+      @credit_at(meter, later) == min(credit + @limit * (later - now), @credit_for(@limit))
+    }
+  }
+}
+
 // Lowering a scheduled limit, even to 0, and raising it again before the reset gives nothing away.
 pub proof fn a_lower_limit_forgives_nothing(
   budget: Budget,

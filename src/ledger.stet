@@ -1,6 +1,6 @@
 // What each owner has spent under one rule.
 import sorted { SortedMap }
-import ./budget { Meter }
+import ./budget { Budget, Meter }
 import ./rule { Rule }
 import ./units { Instant }
 import ./verdict { Limits, Request, Verdict }
@@ -279,8 +279,28 @@ pub fn Ledger.change_rule(edit self, rule: Rule, now: Instant) {
   @rule = rule
   if rule.budget == earlier { return }
   for _, edit meter in @meters { meter = rule.budget.carry_over(earlier, meter, now) }
-  @by_full_at.clear()
-  for owner, meter in @meters { _ = @by_full_at.put((rule.budget.full_at(meter), owner), ()) }
+  reorder(edit @by_full_at, rule.budget, @meters)
+}
+
+fn reorder(edit by_full_at: SortedMap<(Int, Text), ()>, budget: Budget, meters: Map<Text, Meter>) {
+  by_full_at.clear()
+  for owner, meter in meters { _ = by_full_at.put((budget.full_at(meter), owner), ()) }
+}
+
+// Whether this is `before` after the clock has jumped, with no time passing.
+pub spec fn Ledger.has_skipped(self, before: Ledger, from: Instant, to: Instant) -> Bool {
+  @rule == before.rule and @counts == before.counts and every owner: Text {
+    @rule.budget.has_skipped(@meter(owner), before.meter(owner), from, to)
+  }
+}
+
+pub fn Ledger.skip(edit self, from: Instant, to: Instant) {
+  claim @has_skipped(old self, from, to)
+
+  budget = @rule.budget
+  if budget.refill is :reset(_) { return }
+  for _, edit meter in @meters { meter = budget.skip(meter, from, to) }
+  reorder(edit @by_full_at, budget, @meters)
 }
 
 // Visits the meters that aren't full again.

@@ -320,6 +320,17 @@ pub proof fn a_wait_outlasts_other_changes(
   claim if before.has_room_for(request, later) { after.has_room_for(request, later) }
 }
 
+pub spec fn Limiter.has_skipped(self, before: Limiter, from: Instant, to: Instant) -> Bool {
+  @ledgers.size == before.ledgers.size
+    and every i, ledger in before.ledgers { @ledgers[i].has_skipped(ledger, from, to) }
+}
+
+pub fn Limiter.skip(edit self, from: Instant, to: Instant) {
+  claim @has_skipped(old self, from, to)
+
+  for edit ledger in @ledgers { ledger.skip(from, to) }
+}
+
 pub fn Limiter.counts(self, rule_name: Str) -> Counts? {
   claim match result {
     some(counts) => any ledger in @ledgers {

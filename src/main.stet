@@ -16,7 +16,7 @@ import ./config { Config }
 import ./limiter { Changes }
 import ./protocol
 import ./service { Record, Recorded, Service, State }
-import ./storage
+import ./storage { SaveTime }
 import ./units { Instant }
 
 // The claims on these two cover every datagram that's sent.
@@ -24,7 +24,7 @@ claim never uses Udp.reply except [serve, serve_and_save]
 claim never uses Udp.send
 
 // A record is only saved, and a snapshot only taken, by the task whose turn it is.
-claim before storage.add(_) inside storage.in_turn { true }
+claim before storage.add(_, _) inside storage.in_turn { true }
 claim before State.snapshot(_) inside storage.in_turn { true }
 
 data Options is cli.Cli {
@@ -51,6 +51,12 @@ fn SteadyClock.new(not_before: Instant? = none) -> SteadyClock {
 fn SteadyClock.now(self) -> Instant {
   date = @start_date + (Clock.monotonic() - @start)
   Instant.of(date.ms()) else panic("the machine's date isn't between 1970 and 9999")
+}
+
+// How far the machine's date has been put ahead of this clock.
+fn SteadyClock.date_ahead_ms(self) -> Size {
+  ahead = (Clock.now() - @start_date) - (Clock.monotonic() - @start)
+  max(ahead.ms(), 0)
 }
 
 // Answers one datagram at a time, until it's canceled.
@@ -95,7 +101,7 @@ data Reply { text: Text, to: net.Peer }
 // replies. Even a reply that changes nothing waits, since it may show a change that isn't saved.
 fn serve_and_save(socket: net.Socket, clock: SteadyClock) fails SocketFailed | storage.Failure {
   // Each batch is answered by a new reading of the clock, which is taken after it came.
-  claim before answer_batch(answered, now) {
+  claim before answer_batch(answered, now, _) {
     last receive_batch returned some(received)
       and answered == received
       and last SteadyClock.now returned time
@@ -115,7 +121,7 @@ fn serve_and_save(socket: net.Socket, clock: SteadyClock) fails SocketFailed | s
 
   while receive_batch(socket) is some(batch) {
     replies = storage.in_turn(() => {
-      answers = answer_batch(batch, clock.now())
+      answers = answer_batch(batch, clock.now(), clock.date_ahead_ms())
       storage.sync()
       answers
     }) else break
@@ -145,10 +151,11 @@ fn receive_batch(socket: net.Socket) -> List<Received>? {
   batch
 }
 
-fn answer_batch(batch: [Received], now: Instant) -> List<Reply> fails storage.Failure {
+fn answer_batch(batch: [Received], now: Instant, date_ahead_ms: Size) -> List<Reply>
+    fails storage.Failure {
   // No record is left out of the write.
   claim if succeeds { storage.add returned _ }
-  claim before storage.add(added) {
+  claim before storage.add(added, _) {
     State.answer_and_record.calls.size == batch.size
       and every State.answer_and_record(_, _) returned recorded {
         if recorded.record is some(record) { added.has(record) }
@@ -174,13 +181,13 @@ fn answer_batch(batch: [Received], now: Instant) -> List<Reply> fails storage.Fa
     if reply is some(text) { replies.push(Reply { text, to: received.sender }) }
   }
 
-  storage.add(records)
+  storage.add(records, date_ahead_ms)
   replies
 }
 
 fn reload_and_save(rules: Config, clock: SteadyClock) -> Changes fails storage.Failure {
   // It only succeeds once the same change is on the disk.
-  claim before storage.add(added) {
+  claim before storage.add(added, _) {
     last State.reload(loaded, at) returned _ and added == [Record.rules(loaded, at)]
   }
 
@@ -189,9 +196,19 @@ fn reload_and_save(rules: Config, clock: SteadyClock) -> Changes fails storage.F
 
   now = clock.now()
   changes = State.reload(rules, now)
-  storage.add([:rules(rules, now)])
+  storage.add([:rules(rules, now)], clock.date_ahead_ms())
   storage.sync()
   changes
+}
+
+// The clock starts at the machine's date. What that date had gained by the last save wasn't time
+// down.
+fn skip_date_jump(last_save: SaveTime, clock: SteadyClock) fails storage.Failure {
+  from = last_save.at
+  to = min(from + last_save.date_ahead_ms, clock.now())
+  if to <= from { return }
+  State.skip(from, to)
+  storage.add([:skipped(from, to)], clock.date_ahead_ms())
 }
 
 // Says why on standard error if it can't. Datagrams are answered while it waits for the disk.
@@ -270,13 +287,19 @@ fn run_saved(options: Options, rules: Config, folder: Path) {
 
   // A server that can't listen doesn't change the saved rules.
   socket = net.listen_udp(options.listen.host, options.listen.port)
-  clock = SteadyClock.new(not_before: opened.last_saved_at)
+  clock = SteadyClock.new(not_before: opened.last_save?.at)
   with wal.Wal = edit opened.log,
       State = take opened.service,
       storage.Turns = semaphore.Semaphore.new(1) {
+    first_turn = tasks.Notify.new()
     tasks.cancel_when(
       () => {
-        _ = storage.in_turn(() => reload_and_save(rules, clock))
+        _ = storage.in_turn(() => {
+          first_turn.wake_all()
+          if opened.last_save is some(save) { skip_date_jump(save, clock) }
+          reload_and_save(rules, clock)
+        })
+
         storage.compact()
         storage.mark_started(folder)
         run_until_stopped(
@@ -287,7 +310,11 @@ fn run_saved(options: Options, rules: Config, folder: Path) {
         )
         storage.compact()
       },
-      () => storage.run_writer(() => clock.now()),
+      () => {
+        // A snapshot from before the first turn would take the date's jump for time down.
+        _ = first_turn.wait()
+        storage.run_writer(() => SaveTime { at: clock.now(), date_ahead_ms: clock.date_ahead_ms() })
+      },
     )
   }
 }

@@ -821,3 +821,31 @@ test "only time that really passed refills a steady budget or ends a window, how
     }
   })
 }
+
+test "whatever fails in a start, the date's jump is skipped exactly once" {
+  with_saving_server(file_of(steady_rule(10, "10h")), () => {
+    move_clock(3h)
+    _ = ask("check k ann t x 10")
+    kill()
+    wait(1h, jumps: 1)
+
+    // No server could tell another jump, while it's down, from time passing.
+    simulate(except: [:clock_jump], () => start([]))
+    power_loss()
+    start([])
+    expect ask("check x ann t x 0") == "allow x budget=u left=1 wait_ms=0\n"
+    expect ask("check k ann t x 10").starts_with("refuse k ")
+  })
+}
+
+test "a jump of the date that's undone after the last save gives nothing back" {
+  with_saving_server(file_of(steady_rule(10, "1h")), () => {
+    move_clock(3h)
+    first = ask("check k ann t x 10")
+    kill()
+    move_clock(each(-1h, -3h, -5h))
+    start([])
+    expect ask("check x ann t x 0") == "allow x budget=u left=0 wait_ms=0\n"
+    expect ask("check k ann t x 10") == first
+  })
+}

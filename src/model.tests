@@ -33,6 +33,7 @@ type Step =
   | take_snapshot
   | restart  // The model carries on, but for the pauses since the last snapshot.
   | pause_for_reload(ms: Small)
+  | skip(ms: Small)  // The clock jumps, but no time passes.
   | replace_rule(index: Small, rule: ModelRule)
   | set_limit(index: Small, limit: Small)
   | set_period(index: Small, period: ShortPeriod?)
@@ -292,6 +293,17 @@ fn compare_with_model(rules: [ModelRule], max_remembered: FewVerdicts?, steps: [
         for edit sent in model.sent { sent.paused_ms = sent.saved_pause_ms }
         continue
       }
+      :skip(ms) => {
+        for edit sent in model.sent { sent.at += ms }
+        for edit charge in model.charges {
+          if model.rules[charge.rule].period is not none { charge.at += ms }
+        }
+
+        service.skip(now, now + ms)
+        log.add(:skipped(now, now + ms))
+        now += ms
+        continue
+      }
       :pause_for_reload(ms) => {
         for edit sent in model.sent {
           if sent.is_in_window(now) { sent.paused_ms += ms }
@@ -417,14 +429,15 @@ test "every reply is the model's while show_limits changes, through restarts" (
   compare_with_model(mixed_rules(periods), none, steps)
 }
 
-test "every reply is the model's while reloads pause it, through restarts" (
+test "every reply is the model's while reloads pause it and the date jumps, through restarts" (
   seed: u32,
   periods: [ShortPeriod; 2],
 ) {
   var rng = random.new(seed), steps = long_run(seed, owners: 3)
   for _ in 0..10 {
     pause = Step.pause_for_reload(rng.below(6))
-    for step in [random_change(edit rng), pause, pause, :take_snapshot, :restart] {
+    skip = Step.skip(rng.below(6))
+    for step in [random_change(edit rng), pause, pause, skip, :take_snapshot, :restart] {
       steps.insert(rng.below(steps.size), step)
     }
   }

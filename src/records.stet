@@ -13,6 +13,9 @@ const chunk_size = 64 << 10
 pub type Record =
   | rules(config: Config, at: Instant)  // A snapshot begins with this too.
   | verdict(id: Name, request: Request, verdict: Verdict, at: Instant)
+  | skipped(from: Instant, to: Instant)
+  // This ends each write or snapshot that's made while the machine's date is ahead of the clock.
+  | date_ahead(ms: Size)
   // These are only in a snapshot. `rule` is a position in its rules.
   | counts(rule: Size, counts: Counts)
   | meter(rule: Size, owner: Text, meter: Meter)
@@ -22,8 +25,8 @@ pub Record is Bytes
 
 pub fn Record.time(self) -> Instant? {
   match self {
-    :rules(_, at) | :verdict(_, _, _, at) => at
-    :counts(_, _) | :meter(_, _, _) | :remembered(_, _) => none
+    :rules(_, at) | :verdict(_, _, _, at) | :skipped(_, at) => at
+    :date_ahead(_) | :counts(_, _) | :meter(_, _, _) | :remembered(_, _) => none
   }
 }
 
@@ -116,6 +119,8 @@ pub fn Service.replay(edit self, record: Record) -> Bool {
   match record {
     :rules(config, at) => _ = @reload(config, at)
     :verdict(id, request, verdict, at) => return @decide_again(id, request, at) == verdict
+    :skipped(from, to) => if from <= to { @skip(from, to) } else { return false }
+    :date_ahead(_) => {}
     :counts(rule, counts) => return @limiter.restore_counts(rule, counts)
     :meter(rule, owner, meter) => return @limiter.restore_meter(rule, owner, meter)
     :remembered(id, answered) => @recent.restore(id, answered)

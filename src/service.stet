@@ -18,6 +18,7 @@ pub shared port State = Service {
   answer,
   answer_and_record,
   reload,
+  skip,
   lengthen_windows,
   sweep,
   snapshot,
@@ -55,6 +56,16 @@ pub fn Service.lengthen_windows(edit self, from: Instant, to: Instant) {
   claim @recent.is_lengthened(old @recent, from, to)
   claim identical(self, Service { ..old self, recent: @recent })
 
+  @recent.lengthen_windows(from, to)
+}
+
+// The clock has jumped from `from` to `to`, with no time passing. Resets fall, but no steady budget
+// refills and no window ends.
+pub fn Service.skip(edit self, from: Instant, to: Instant) {
+  claim @limiter.has_skipped(old @limiter, from, to)
+  claim @recent.is_lengthened(old @recent, from, to)
+
+  @limiter.skip(from, to)
   @recent.lengthen_windows(from, to)
 }
 

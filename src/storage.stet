@@ -11,7 +11,11 @@ import ./units { Instant }
 // The folder is unusable, damaged or in use, or saving failed. The server has to stop.
 pub data Failure { reason: LogLine }
 
-pub data Opened { log: wal.Writer, service: Service, last_saved_at: Instant? }
+// The time of a save by the server's clock, and how far the machine's date had been put ahead of
+// that.
+pub data SaveTime { at: Instant, date_ahead_ms: Size = 0 }
+
+pub data Opened { log: wal.Writer, service: Service, last_save: SaveTime? }
 
 // How long a step that the disk fails is tried again. The log does as much for a record's sync.
 const retry_time = 1s
@@ -53,7 +57,7 @@ pub fn open(folder: Path, config: Config) -> Opened fails Failure {
     fail Failure { reason: e.detail() }
   }
 
-  if opened.last_saved_at is none
+  if opened.last_save is none
       and (io.exists(marker(folder)) catch e { fail Failure { reason: "{e}" } }) {
     fail Failure { reason: "the journal is damaged, since it has lost all that was saved" }
   }
@@ -63,17 +67,18 @@ pub fn open(folder: Path, config: Config) -> Opened fails Failure {
 }
 
 fn replay(folder: Path, config: Config) -> Opened {
-  var service = Service.new(config), last_saved_at: Instant? = none
+  var service = Service.new(config), last_save: SaveTime? = none
   log = wal.open(folder, "journal", chunk => {
     for record in decode_chunk(chunk) else return false {
       if not service.replay(record) { return false }
-      last_saved_at = record.time() else last_saved_at
+      if record.time() is some(at) { last_save = SaveTime { at } }
+      if record is :date_ahead(ms) and edit last_save is some(save) { save.date_ahead_ms = ms }
     }
 
     true
   })
 
-  Opened { log, service, last_saved_at }
+  Opened { log, service, last_save }
 }
 
 // A journal whose files were emptied or removed looks like a new one. This file tells them apart.
@@ -87,12 +92,18 @@ pub fn mark_started(folder: Path) fails Failure {
 }
 
 // Syncs records, and now and then replaces them with a snapshot, until it's canceled.
-pub fn run_writer(now: concurrent fn() -> Instant) {
+pub fn run_writer(now: concurrent fn() -> SaveTime) {
   wal.run_writer(
     checkpoint => {
       chunks = in_turn(() => {
         checkpoint.set_last_seq(wal.last_seq())
-        State.snapshot(now())
+        SaveTime { at, date_ahead_ms } = now()
+        var snapshot = State.snapshot(at)
+        if date_ahead_ms > 0 {
+          snapshot.push(bytes.encode(Record.date_ahead(date_ahead_ms)))
+        }
+
+        snapshot
       }) else return false
 
       for chunk in take chunks {
@@ -108,12 +119,15 @@ pub fn run_writer(now: concurrent fn() -> Instant) {
 
 // Call this in the same turn as the change. A snapshot that was taken in between would already have
 // the change, and a restart would make it twice.
-pub fn add(records: [Record]) fails Failure {
+pub fn add(records: [Record], date_ahead_ms: Size) fails Failure {
   claim if succeeds { records.is_empty() or wal.write returned _ }
 
   if records.is_empty() { return }
   var chunk = List<u8>()
   for record in records { bytes.encode_to(record, edit chunk) }
+  if date_ahead_ms > 0 {
+    bytes.encode_to(Record.date_ahead(date_ahead_ms), edit chunk)
+  }
 
   // The log refuses records for a moment after any sync has failed, even one of its own.
   _ = tasks.uncanceled(forever, () => {
