@@ -262,6 +262,26 @@ test "full_ms is exact for the largest budget" {
     == "allow e2 budget=u left=999999999999 wait_ms=0 limit=1000000000000 full_ms=1"
 }
 
+fn steady_config(limit: Int, refills_in: Str) -> Config {
+  rule = ten_in_ten.replace(`"10s"`, "\"{refills_in}\"").replace(": 10,", ": {limit},")
+  config.parse("\{\"rules\": [{rule}]}")
+}
+
+test "a new limit keeps the part of a unit that has refilled, and a new refill rounds it away" {
+  var service = Service.new(steady_config(10, "10s"))
+  expect service.ask("check g1 ann t x 10", 0) == "allow g1 budget=u left=0 wait_ms=0"
+  (refills_in, wait_ms) = each(("10s", 455), ("11s", 1000))
+  _ = service.reload(steady_config(11, refills_in), 500)
+  expect service.ask("check g2 ann t x 2", 500) == "refuse g2 budget=u left=1 wait_ms={wait_ms}"
+}
+
+test "a budget refills while its limit keeps changing" {
+  var service = Service.new(steady_config(10, "2s"))
+  expect service.ask("check h1 ann t x 10", 0) == "allow h1 budget=u left=0 wait_ms=0"
+  for i in 1..=30 { _ = service.reload(steady_config(10 + i % 2, "2s"), 100 * i) }
+  expect service.ask("check h2 ann t x 0", 3000) == "allow h2 budget=u left=10 wait_ms=0"
+}
+
 test "no datagram stops the server" (command: Bool, rest: List<u8>, now: Instant) {
   var service = service_with(hourly)
   _ = service.answer(concat([if command { "check r1 " } else { "" }, rest]), now)
