@@ -222,6 +222,22 @@ pub proof fn a_lower_limit_forgives_nothing(
   claim budget.left(raised, later) == budget.left(meter, now)
 }
 
+// Changing only a steady limit never takes back any part of a unit that has refilled. What's used
+// stays used too, up to the new limit.
+pub proof fn a_new_limit_undoes_no_refill(
+  budget: Budget,
+  limit: Units,
+  meter: Meter,
+  now: Instant,
+) {
+  require budget.refill is :steady(_)
+
+  spec changed = Budget { ..budget, limit }
+  spec used = changed.used_at(changed.carry_over(budget, meter, now), now)
+  claim used <= budget.used_at(meter, now)
+  claim used >= budget.used_at(meter, now) or used == changed.credit_for(limit)
+}
+
 pub proof fn waiting_never_hurts(budget: Budget, meter: Meter, now: Instant, later: Instant) {
   require now <= later
 
