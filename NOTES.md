@@ -31,6 +31,7 @@ None.
     `left` and `wait_ms`.
 16. A sync that succeeds within its second of retries never stops the server, whatever else it's doing.
 17. No reload makes a retransmission that arrived within its window cost anything.
+18. Changing only a steady rule's limit never takes back any part of a unit that has refilled.
 
 ## Other rules that a user would notice
 The owner has settled these:
@@ -62,9 +63,10 @@ The owner has settled these:
   other rules makes the same change.
 - A rule with the same `name` and `per` keeps its counts and what each owner has used, trial or not. An
   added rule starts full, and a removed one is forgotten.
-- If a kept rule's limit or refill changes, each owner has the new limit less what they had used,
-  rounded up, or 0. It comes back by the new refill, counted from the change. A scheduled budget
-  remembers use beyond its limit until its reset, and a steady one doesn't.
+- If a kept rule's limit or refill changes, each owner has the new limit less what they had used, or 0.
+  That's exact if a steady rule keeps its `refills_in`, and is otherwise rounded up. It comes back by
+  the new refill, counted from the change. A scheduled budget remembers use beyond its limit until its
+  reset, and a steady one doesn't.
 - A remembered verdict keeps its reply and the window that it was given with, whatever the rules become.
 - With `show_limits`, a verdict also gives the named budget's `limit`, and its `full_ms` after any
   charge. That's 0 whenever `left` equals `limit`, even if a limit of 0 hides use that's remembered.

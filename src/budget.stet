@@ -145,13 +145,18 @@ pub fn Budget.carry_over(self, earlier: Budget, meter: Meter, now: Instant) -> M
 
   used = earlier.used(meter, now)
   match @refill {
+    :steady(_) if @refill == earlier.refill => Meter {
+      used: min(earlier.used_at(meter, now), @credit_for(@limit)),
+      since: now,
+    }
     :steady(period) => Meter { used: min(used, i128(@limit)) * period, since: now }
     :reset(_) => Meter { used, since: now }
   }
 }
 
-// Whether `after` has the new limit less the whole units that were used, or 0, and gets those back
-// by the new refill, counted from `now`. A scheduled budget remembers them all until its reset.
+// Whether `after` has the new limit less what was used, or 0, and gets that back by the new refill,
+// counted from `now`. Parts of a unit are kept if the same steady refill goes on, and are otherwise
+// rounded up. A scheduled budget remembers all that was used until its reset.
 pub spec fn Budget.is_carried_over(
   self,
   after: Meter,
@@ -161,6 +166,11 @@ pub spec fn Budget.is_carried_over(
 ) -> Bool {
   used = earlier.used(before, now)
   left = max(@limit - used, 0)
+  if @refill is :steady(_) and @refill == earlier.refill {
+    credit = max(@credit_for(@limit) - earlier.used_at(before, now), 0)
+    return @left(after, now) == left and @refills_from(after, credit, now)
+  }
+
   @left(after, now) == left and every later: Instant {
     if later >= now {
       match @refill {
@@ -171,6 +181,11 @@ pub spec fn Budget.is_carried_over(
       }
     }
   }
+}
+
+// Returns the meter with what's used at `now` rounded up to whole units.
+pub fn Budget.round_up(self, meter: Meter, now: Instant) -> Meter {
+  Meter { used: @used(meter, now) * @credit_per_unit(), since: now }
 }
 
 // Returns the meter once the clock has jumped from `from` to `to`, with no time passing.

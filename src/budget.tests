@@ -41,7 +41,7 @@ test "a scheduled budget comes back all at once, and nothing carries over" {
   expect budget.wait_ms(meter, 3, 100_000) == 20_000
 }
 
-test "under a new limit, what was used is rounded up, and comes back by the new refill" {
+test "under a new refill, what was used is rounded up, and comes back by that refill" {
   // At 5400, 1.2 of the 3 units have come back.
   slower = Budget { limit: 10, refill: :steady(10_000) }
   meter = slower.carry_over(three_a_second, three_a_second.emptied_at(5000), 5400)

@@ -119,7 +119,7 @@ test "a rule is kept by its name and scope, wherever it moves in the file" {
   expect limiter.decide(search("ann", "red", 0), 0) == :allow("user", 5)
 }
 
-test "a budget that's unchanged keeps its part of a unit, and any other loses it" {
+test "a budget that's unchanged keeps its part of a unit, and one with a new refill loses it" {
   var limiter = Limiter.new([Rule { ..steady("user", :user, 5, 5000), is_trial: true }])
   _ = limiter.decide(search("ann", "red", 5), 0)
   (limit, wait_ms) = each((5, 100), (4, 1000))

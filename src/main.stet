@@ -188,7 +188,7 @@ fn answer_batch(batch: [Received], now: Instant, date_ahead_ms: Size) -> List<Re
 fn reload_and_save(rules: Config, clock: SteadyClock) -> Changes fails storage.Failure {
   // It only succeeds once the same change is on the disk.
   claim before storage.add(added, _) {
-    last State.reload(loaded, at) returned _ and added == [Record.rules(loaded, at)]
+    last State.reload(loaded, at) returned _ and added == [Record.reloaded(loaded, at)]
   }
 
   claim before storage.sync() { storage.add returned _ }
@@ -196,7 +196,7 @@ fn reload_and_save(rules: Config, clock: SteadyClock) -> Changes fails storage.F
 
   now = clock.now()
   changes = State.reload(rules, now)
-  storage.add([:rules(rules, now)], clock.date_ahead_ms())
+  storage.add([:reloaded(rules, now)], clock.date_ahead_ms())
   storage.sync()
   changes
 }

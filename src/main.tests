@@ -849,3 +849,23 @@ test "a jump of the date that's undone after the last save gives nothing back" {
     expect ask("check k ann t x 10") == first
   })
 }
+
+test "a budget refills while its limit keeps changing, and a restart agrees" {
+  with_saving_server(file_of(steady_rule(10, "2s")), () => {
+    expect ask("check h1 ann t x 10") == "allow h1 budget=u left=0 wait_ms=0\n"
+    for i in 1..=30 {
+      expect reload(file_of(steady_rule(10 + i % 2, "2s"))) == one_kept
+
+      // The restart has to work out this exact wait again.
+      if i == 1 { expect ask("check w ann t x 11").starts_with("refuse w ") }
+      wait(90ms)
+    }
+
+    if each(false, true) {
+      kill()
+      start([])
+    }
+
+    expect ask("check h2 ann t x 0") == "allow h2 budget=u left=10 wait_ms=0\n"
+  })
+}

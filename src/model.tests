@@ -41,7 +41,9 @@ type Step =
   | set_window(ms: ShortPeriod, max_remembered: FewVerdicts?)
   | set_show_limits(Bool)
 
-data Charge { rule: Int, owner: Int, cost: Int, at: Int }
+// `parts` is a further part of a unit, which has as many parts as its rule's period has
+// milliseconds.
+data Charge { rule: Int, owner: Int, cost: Int, at: Int, parts: Int = 0 }
 
 data Sent {
   id: Int,
@@ -77,9 +79,13 @@ fn ModelRule.owner_of(self, ask: Ask) -> Int {
   }
 }
 
+fn Model.used(self, index: Int, owner: Int, now: Int) -> Int {
+  @parts_used(index, owner, now).ceil_div(@rules[index].period else 1)
+}
+
 // A scheduled budget allows its limit in each minute. A steady one allows, in any stretch of time,
 // its limit and what that stretch earns.
-fn Model.used(self, index: Int, owner: Int, now: Int) -> Int {
+fn Model.parts_used(self, index: Int, owner: Int, now: Int) -> Int {
   rule = @rules[index]
   charges = @charges.filter(charge => charge.rule == index and charge.owner == owner)
   period =
@@ -87,8 +93,8 @@ fn Model.used(self, index: Int, owner: Int, now: Int) -> Int {
 
   var used = 0
   for first, charge in charges {
-    earned = (now - charge.at) * rule.limit / period
-    used = max(used, charges[first..].sum(c => c.cost) - earned)
+    earned = (now - charge.at) * rule.limit
+    used = max(used, charges[first..].sum(c => c.cost * period + c.parts) - earned)
   }
 
   used
@@ -99,10 +105,12 @@ fn Model.left(self, index: Int, ask: Ask, now: Int) -> Int {
   max(rule.limit - @used(index, rule.owner_of(ask), now), 0)
 }
 
-// Under a new limit or refill, what each owner has used becomes one charge at that moment.
+// Under a new limit or refill, what each owner has used becomes one charge at that moment. It's
+// exact if only a steady limit changes, and otherwise rounded up.
 fn Model.replace_rule(edit self, index: Int, rule: ModelRule, now: Int) {
   earlier = @rules[index]
   used = List.filled_by(3, owner => @used(index, owner, now))
+  parts_used = List.filled_by(3, owner => @parts_used(index, owner, now))
   @rules[index] = rule
   is_kept = rule.per == earlier.per
   if is_kept and rule.limit == earlier.limit and rule.period == earlier.period { return }
@@ -113,6 +121,12 @@ fn Model.replace_rule(edit self, index: Int, rule: ModelRule, now: Int) {
   }
 
   for owner, units in used {
+    if rule.period is some(period) and period == earlier.period {
+      parts = min(parts_used[owner], rule.limit * period)
+      @charges.push(Charge { rule: index, owner, cost: 0, at: now, parts })
+      continue
+    }
+
     cost = if rule.period is none { units } else { min(units, rule.limit) }
     @charges.push(Charge { rule: index, owner, cost, at: now })
   }
@@ -318,7 +332,7 @@ fn compare_with_model(rules: [ModelRule], max_remembered: FewVerdicts?, steps: [
         model.change(step, now)
         changed = config.parse(model.rules_file())
         _ = service.reload(changed, now)
-        log.add(:rules(changed, now))
+        log.add(:reloaded(changed, now))
         continue
       }
     }

@@ -9,9 +9,12 @@ import ./recent { Answered }
 const chunk_size = 64 << 10
 
 // A request is one record, so a crash keeps all of its effects or none. Replaying it works out its
-// limits again, by the setting in the `rules` before it.
+// limits again, by the setting in the last `config` before it.
 pub type Record =
-  | rules(config: Config, at: Instant)  // A snapshot begins with this too.
+  // A snapshot begins with this. Older builds also wrote it for a reload, and theirs always rounded
+  // up.
+  | rules(config: Config, at: Instant)
+  | reloaded(config: Config, at: Instant)
   | verdict(id: Name, request: Request, verdict: Verdict, at: Instant)
   | skipped(from: Instant, to: Instant)
   // This ends each write or snapshot that's made while the machine's date is ahead of the clock.
@@ -25,7 +28,7 @@ pub Record is Bytes
 
 pub fn Record.time(self) -> Instant? {
   match self {
-    :rules(_, at) | :verdict(_, _, _, at) | :skipped(_, at) => at
+    :rules(_, at) | :reloaded(_, at) | :verdict(_, _, _, at) | :skipped(_, at) => at
     :date_ahead(_) | :counts(_, _) | :meter(_, _, _) | :remembered(_, _) => none
   }
 }
@@ -117,7 +120,11 @@ pub fn Service.replay(edit self, record: Record) -> Bool {
   }
 
   match record {
-    :rules(config, at) => _ = @reload(config, at)
+    :rules(config, at) => {
+      @limiter.round_up_for(config.rules, at)
+      _ = @reload(config, at)
+    }
+    :reloaded(config, at) => _ = @reload(config, at)
     :verdict(id, request, verdict, at) => return @decide_again(id, request, at) == verdict
     :skipped(from, to) => if from <= to { @skip(from, to) } else { return false }
     :date_ahead(_) => {}

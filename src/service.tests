@@ -399,6 +399,19 @@ test "what was saved before show_limits still opens, and its verdicts keep their
     == "allow r4 budget=hourly left=0 wait_ms=0 limit=3 full_ms=3599960"
 }
 
+test "a reload that an older build saved is replayed with the rounding that it had" {
+  var service = Service.new(steady_config(10, "10s"))
+  request = Request { user: "ann", team: "t", action: "x", cost: 10 }
+  records: List<Record> = [
+    :verdict("g1", request, :allow("u", 0), 0),
+    :rules(steady_config(10, "10s"), 100),
+    :verdict("g2", Request { ..request, cost: 1 }, :refuse("u", 0, 900), 100),
+    :rules(steady_config(11, "10s"), 500),
+    :verdict("g3", Request { ..request, cost: 2 }, :refuse("u", 1, 910), 500),
+  ]
+  for record in records { expect service.replay(record) }
+}
+
 test "a large snapshot is split into chunks, and loses nothing" {
   var service = service_with(hourly)
   for i in 0..2000 { _ = service.ask("check r{i} user-{i} red search 1", 0) }
