@@ -54,7 +54,8 @@ The owner has settled these:
 - For a refusal, the tightest budget is the one with the longest wait. Otherwise it's the one with the
   fewest units left.
 - Without `--data`, a restart refills every budget, and forgets verdicts and counts. With it, the server
-  answers as if it had been idle meanwhile. Its folder's size follows what is held.
+  answers as if it had been idle meanwhile. Its folder's size follows what is held, and what's logged
+  during a snapshot. It never slows its answers to keep the folder small.
 - If the folder is unusable, damaged or in use, or saving fails, the server says why and exits with 1.
   A last write that was cut short isn't damage.
 - A snapshot that fails while the server is answering is logged and tried again, and doesn't stop it.

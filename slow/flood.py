@@ -1,5 +1,5 @@
 #!/usr/bin/env python3
-"""Floods the built server with the longest names, and checks DIR against the size in README.md.
+"""Floods the built server with the longest names, and checks DIR against the sizes in README.md.
 
 Run it in an empty folder, with the built server in PROGRAM and a free UDP port in PORT. Its arguments
 are the seconds to flood for and the checks to keep in flight, which are 60 and 500 by default.
@@ -17,7 +17,6 @@ from helpers import connect, folder_size, monthly, server
 SECONDS, IN_FLIGHT = map(int, sys.argv[1:] or [60, 500])
 NAME, WINDOW = "n" * 255, 5
 VERDICT_SIZE = 5 * len(NAME) + 45  # An id, a user, a team, an action and a rule.
-MOST_TIMES_HELD = 3
 
 
 def flood(client):
@@ -61,4 +60,9 @@ with server(data="data", rules=[monthly(NAME, "team", 10**12)]) as running, conn
     held = verdicts * VERDICT_SIZE
     print(f"{verdicts // WINDOW} a second, {held / 1e6:.0f} MB held")
     print(f"while answering: {largest / 1e6:.0f} MB, or {largest / held:.1f} times that")
-    assert largest <= MOST_TIMES_HELD * held
+    assert largest <= 7 * held
+
+    running.kill()
+    largest, _ = largest_folder_during(running.start)
+    print(f"while starting after a kill: {largest / 1e6:.0f} MB, or {largest / held:.1f} times that")
+    assert largest <= 10 * held
