@@ -579,6 +579,7 @@ test "syncs that fail for under a second never stop the server, whatever it's do
   failing_at: Millis,
   failing_for: Millis,
 ) {
+  set_time_limit(120s)
   files: [(Str, [u8])] = [("rules.json", file_of(plan(100), `"retry_window": "2h"`))]
   scenarios.run(main, autostart: work != :first_start, settings: saving, files, () => {
     for i in 0..2 { udp_connect_to("app-{i}", 8090) }

@@ -31,7 +31,7 @@ pub type Recent {
   paused_ms: Instant = 0,
 }
   // Only a lower capacity can leave it with more of a kind than that.
-  claim every method except [change_limits, restore, add] { @has_kept_limits(old self) }
+  claim every method except [change_limits, restore] { @has_kept_limits(old self) }
 
   // Every verdict has a place of its own kind, and is due to be forgotten, so none can leak.
   claim every id, answered in @answers {
@@ -139,18 +139,15 @@ pub fn Recent.remember(
   // It takes one place of its own kind, for one window, and none of the other kind.
   claim @has_taken(old self, verdict.kind(), now)
 
-  @add(id, Answered { request, verdict, keep_until: @window_time(now) + @window, limits })
-}
-
-fn Recent.add(edit self, id: Name, take answered: Answered) {
-  @places[Int(answered.verdict.kind())].add(Expiry { id, keep_until: answered.keep_until })
-  @answers[id] = answered
+  @restore(id, Answered { request, verdict, keep_until: now + @window, limits })
 }
 
 // Adds a verdict with the window that it was given. A snapshot may have more of them than the
 // capacity, if that was lowered.
 pub fn Recent.restore(edit self, id: Name, take answered: Answered) {
-  @add(id, answered.later_by(-@paused_ms))
+  kept = answered.later_by(-@paused_ms)
+  @places[Int(kept.verdict.kind())].add(Expiry { id, keep_until: kept.keep_until })
+  @answers[id] = kept
 }
 
 // Visits the verdicts that are still in their windows, with `keep_until` by the server's clock.

@@ -11,12 +11,12 @@ const chunk_size = 64 << 10
 // A request is one record, so a crash keeps all of its effects or none. Replaying it works out its
 // limits again, by the setting in the last `config` before it.
 pub type Record =
-  // A snapshot begins with this. Older builds also wrote it for a reload, and theirs always rounded
-  // up.
+  // A snapshot begins with this. Older builds also wrote it for a reload, in which even a new
+  // steady limit rounded up what was used.
   | rules(config: Config, at: Instant)
   | reloaded(config: Config, at: Instant)
   | verdict(id: Name, request: Request, verdict: Verdict, at: Instant)
-  | skipped(from: Instant, to: Instant)
+  | skipped(from: Instant, to: Instant)  // A start found that the date had jumped this far.
   // This ends each write or snapshot that's made while the machine's date is ahead of the clock.
   | date_ahead(ms: Size)
   // These are only in a snapshot. `rule` is a position in its rules.

@@ -51,7 +51,8 @@ pub fn Service.reload(edit self, config: Config, now: Instant) -> Changes {
   @limiter.change_rules(config.rules, now)
 }
 
-// The time from `from` to `to` doesn't count against any retry window.
+// The time from `from` to `to` doesn't count against any retry window. This needs no record, since
+// it's for the datagrams that are waiting, and a crash drops those.
 pub fn Service.lengthen_windows(edit self, from: Instant, to: Instant) {
   claim @recent.is_lengthened(old @recent, from, to)
   claim identical(self, Service { ..old self, recent: @recent })
