@@ -1,13 +1,16 @@
 import codec
+import ./rule_files { TestRule, file_of, per_user, plan, scheduled, steady }
 
-fn service_with(file: Str) -> Service { Service.new(config.parse(file)) }
+const hourly = scheduled("hourly", "user", 3, "hour")
 
-const hourly = `
-  {
-    "retry_window": "2s",
-    "rules": [{"name": "hourly", "per": "user", "limit": 3, "resets_every": "hour"}]
-  }
-  `
+fn config_of(
+  rules: [TestRule],
+  retry_window: Str = "2s",
+  max_remembered: Int? = none,
+  show_limits: Bool? = none,
+) -> Config {
+  config.parse(file_of(rules, retry_window, max_remembered, show_limits))
+}
 
 fn Service.ask(edit self, text: Str, at: Instant) -> Text {
   reply = @answer(text, at) else panic("no reply")
@@ -15,7 +18,7 @@ fn Service.ask(edit self, text: Str, at: Instant) -> Text {
 }
 
 test "a retransmission gets the original verdict for free, until the window ends" {
-  var service = service_with(hourly)
+  var service = Service.new(config_of([hourly]))
   original = "allow r1 budget=hourly left=2 wait_ms=0"
   expect service.ask("check r1 ann red search 1", 0) == original
   expect service.ask("check r1 ann red search 1", 1) == original
@@ -25,7 +28,7 @@ test "a retransmission gets the original verdict for free, until the window ends
 }
 
 test "a retransmitted refusal stands, even once the budget has room" {
-  var service = service_with(hourly)
+  var service = Service.new(config_of([hourly]))
   _ = service.ask("check r1 ann red search 3", 0)
   refusal = "refuse r2 budget=hourly left=0 wait_ms=500"
   expect service.ask("check r2 ann red search 3", 3_599_500) == refusal
@@ -34,7 +37,7 @@ test "a retransmitted refusal stands, even once the budget has room" {
 }
 
 test "a different request can't borrow an id's verdict" {
-  var service = service_with(hourly)
+  var service = Service.new(config_of([hourly]))
   original = service.ask("check r1 ann red search 1", 0)
   other = each("bob red search 1", "ann blue search 1", "ann red send 1", "ann red search 2")
   expect service.ask("check r1 {other}", 1) == "error r1 id_in_use"
@@ -45,7 +48,7 @@ test "a different request can't borrow an id's verdict" {
 }
 
 test "stats reports a trial rule's counts, which leave out retransmissions" {
-  var service = service_with(hourly.replace(`"limit"`, `"trial": true, "limit"`))
+  var service = Service.new(config_of([TestRule { ..hourly, trial: true }]))
   for id in ["r1", "r2", "r2"] {
     expect service.ask("check {id} ann red search 2", 0) == "allow {id} budget=- left=- wait_ms=0"
   }
@@ -56,21 +59,18 @@ test "stats reports a trial rule's counts, which leave out retransmissions" {
 }
 
 test "with no room for another verdict, new requests wait and retransmissions don't" {
-  var service = service_with(hourly.replace(`"rules"`, `"max_remembered": 1, "rules"`))
+  var service = Service.new(config_of([hourly], max_remembered: 1))
   original = service.ask("check r1 ann red search 1", 0)
   expect service.ask("check r2 ann red search 1", 2000) == "error r2 busy"
   expect service.ask("check r1 ann red search 1", 2000) == original
   expect service.ask("check r2 ann red search 1", 2001) == "allow r2 budget=hourly left=1 wait_ms=0"
 }
 
-// Each user gets 10 units an hour, so a unit takes 360,000 ms to come back.
-fn ten_an_hour(max_remembered: Int) -> Text {
-  rule = `{"name": "u", "per": "user", "limit": 10, "refills_in": "1h"}`
-  "\{\"retry_window\": \"1m\", \"max_remembered\": {max_remembered}, \"rules\": [{rule}]}"
-}
+// A unit takes 360,000 ms to come back.
+const ten_an_hour = per_user(10, "1h")
 
 test "allowed verdicts and refusals fill their own places, and share one set of ids" {
-  var service = service_with(ten_an_hour(max_remembered: 3))
+  var service = Service.new(config_of([ten_an_hour], retry_window: "1m", max_remembered: 3))
   expect service.ask("check b1 bot t x 10", 0) == "allow b1 budget=u left=0 wait_ms=0"
   expect service.ask("check b2 bot t x 1", 1) == "refuse b2 budget=u left=0 wait_ms=359999"
   expect service.ask("check b3 bot t x 1", 2) == "refuse b3 budget=u left=0 wait_ms=359998"
@@ -93,7 +93,7 @@ test "allowed verdicts and refusals fill their own places, and share one set of 
 }
 
 test "a request that's over a budget is refused even while the allowed verdicts are full" {
-  var service = service_with(ten_an_hour(max_remembered: 1))
+  var service = Service.new(config_of([ten_an_hour], retry_window: "1m", max_remembered: 1))
   expect service.ask("check c1 ann t x 10", 0) == "allow c1 budget=u left=0 wait_ms=0"
   expect service.ask("check c2 bob t x 0", 0) == "error c2 busy"
   expect service.ask("check c3 ann t x 11", 0) == "refuse c3 budget=u left=0 wait_ms=never"
@@ -101,15 +101,14 @@ test "a request that's over a budget is refused even while the allowed verdicts 
 }
 
 test "a refusal doesn't take the place that its own retry needs" {
-  one_a_second = ten_an_hour(max_remembered: 2).replace("10", "1").replace("1h", "1s")
-  var service = service_with(one_a_second)
+  var service = Service.new(config_of([per_user(1, "1s")], retry_window: "1m", max_remembered: 2))
   expect service.ask("check d1 ann t x 1", 0) == "allow d1 budget=u left=0 wait_ms=0"
   expect service.ask("check d2 ann t x 1", 0) == "refuse d2 budget=u left=0 wait_ms=1000"
   expect service.ask("check d3 ann t x 1", 1000) == "allow d3 budget=u left=0 wait_ms=0"
 }
 
 test "both kinds have room again after the window, and busy isn't remembered" {
-  var service = service_with(ten_an_hour(max_remembered: 1).replace("1m", "1s"))
+  var service = Service.new(config_of([ten_an_hour], retry_window: "1s", max_remembered: 1))
   expect service.ask("check e1 bot t x 10", 0) == "allow e1 budget=u left=0 wait_ms=0"
   expect service.ask("check e2 bot t x 1", 0) == "refuse e2 budget=u left=0 wait_ms=360000"
   expect service.ask("check e3 bot t x 1", 0) == "error e3 busy"
@@ -119,7 +118,7 @@ test "both kinds have room again after the window, and busy isn't remembered" {
 }
 
 test "a runaway caller's refusals shut nobody else out" {
-  var service = service_with(ten_an_hour(max_remembered: 1000))
+  var service = Service.new(config_of([ten_an_hour], retry_window: "1m", max_remembered: 1000))
   expect service.ask("check b0 bot t x 10", 0) == "allow b0 budget=u left=0 wait_ms=0"
   for i in 1..=5000 {
     expect service.ask("check b{i} bot t x 1", 0)
@@ -130,10 +129,10 @@ test "a runaway caller's refusals shut nobody else out" {
   }
 }
 
-const one_owner = `"max_owners": 1, "limit"`
+const one_owner = TestRule { ..hourly, max_owners: 1 }
 
 test "with no room for another owner, a newcomer waits until a budget is full again" {
-  var service = service_with(hourly.replace(`"limit"`, one_owner))
+  var service = Service.new(config_of([one_owner]))
   _ = service.ask("check r1 ann red search 1", 0)
   expect service.ask("check r2 bob red search 1", 0) == "error r2 busy"
   expect service.ask("check r3 bob red search 0", 0) == "allow r3 budget=hourly left=3 wait_ms=0"
@@ -142,14 +141,14 @@ test "with no room for another owner, a newcomer waits until a budget is full ag
 }
 
 test "a trial rule with no room for another owner still blocks nobody" {
-  var service = service_with(hourly.replace(`"limit"`, `"trial": true, ` + one_owner))
+  var service = Service.new(config_of([TestRule { ..one_owner, trial: true }]))
   _ = service.ask("check r1 ann red search 1", 0)
   expect service.ask("check r2 bob red search 1", 0).starts_with("allow")
   expect service.ask("stats s1 hourly", 0).ends_with("untracked=1")
 }
 
 test "a full trial rule tracks a newcomer once a budget is full again" {
-  var service = service_with(hourly.replace(`"limit"`, `"trial": true, ` + one_owner))
+  var service = Service.new(config_of([TestRule { ..one_owner, trial: true }]))
   _ = service.ask("check r1 ann red search 1", 0)
   for id in ["r2", "r3"] { _ = service.ask("check {id} bob red search 2", 3_600_000) }
   expect service.ask("stats s1 hourly", 3_600_000)
@@ -157,14 +156,13 @@ test "a full trial rule tracks a newcomer once a budget is full again" {
 }
 
 test "a full rule doesn't hold up an action that it doesn't cover" {
-  var service = service_with(hourly.replace(`"limit"`, `"actions": ["search"], ` + one_owner))
+  var service = Service.new(config_of([TestRule { ..one_owner, actions: ["search"] }]))
   _ = service.ask("check r1 ann red search 1", 0)
   expect service.ask("check r2 bob red send 1", 0) == "allow r2 budget=- left=- wait_ms=0"
 }
 
 test "a newcomer that's over a budget is told so, even when a rule is full" {
-  team = `}, {"name": "team", "per": "team", "limit": 2, "refills_in": "2s"}]`
-  var service = service_with(hourly.replace(`"limit"`, one_owner).replace("}]", team))
+  var service = Service.new(config_of([one_owner, steady("team", "team", 2, "2s")]))
   _ = service.ask("check r1 ann red search 2", 0)
   expect service.ask("check r2 bob red search 1", 0) == "refuse r2 budget=team left=0 wait_ms=1000"
   expect service.ask("check r3 bob red search 3", 0) == "refuse r3 budget=team left=0 wait_ms=never"
@@ -173,13 +171,8 @@ test "a newcomer that's over a budget is told so, even when a rule is full" {
 // Twenty users fill the rule's table, and spend all of their team's budget. One of them has a full
 // budget again after a second, and the rest after two.
 fn with_twenty_owners(is_trial: Bool, first_to_refill: Int) -> Service {
-  file = `
-    {"rules": [
-      {"name": "user", "per": "user", "limit": 2, "refills_in": "2s", "max_owners": 20},
-      {"name": "team", "per": "team", "limit": 39, "refills_in": "39s"}
-    ]}
-    `
-  var service = service_with(file.replace(`"max_owners"`, "\"trial\": {is_trial}, \"max_owners\""))
+  user = TestRule { ..steady("user", "user", 2, "2s"), trial: is_trial, max_owners: 20 }
+  var service = Service.new(config_of([user, steady("team", "team", 39, "39s")]))
   for i in 0..20 {
     cost = if i == first_to_refill { 1 } else { 2 }
     expect service.ask("check r{i} user-{i} red search {cost}", 0).starts_with("allow")
@@ -203,14 +196,10 @@ test "a trial rule tracks a newcomer as soon as any budget is full again" {
     == "counts s1 checked=22 over=1 over_but_allowed=1 untracked=0"
 }
 
-fn showing(rules: Str) -> Service {
-  service_with("\{\"show_limits\": true, \"rules\": [{rules}]}")
-}
-
-const ten_in_ten = `{"name": "u", "per": "user", "limit": 10, "refills_in": "10s"}`
+fn showing(rules: [TestRule]) -> Service { Service.new(config_of(rules, show_limits: true)) }
 
 test "with show_limits, verdicts give the limit and the time until it's left, and nothing else does" {
-  var service = showing(ten_in_ten)
+  var service = showing([per_user(10, "10s")])
   expect service.ask("check a1 ann t x 0", 0)
     == "allow a1 budget=u left=10 wait_ms=0 limit=10 full_ms=0"
   expect service.ask("check a2 ann t x 8", 10)
@@ -223,7 +212,7 @@ test "with show_limits, verdicts give the limit and the time until it's left, an
 }
 
 test "full_ms is rounded up, and a refusal for good has it too" {
-  var service = showing(`{"name": "u", "per": "user", "limit": 3, "refills_in": "1s"}`)
+  var service = showing([per_user(3, "1s")])
   expect service.ask("check b1 ann t x 1", 0)
     == "allow b1 budget=u left=2 wait_ms=0 limit=3 full_ms=334"
   expect service.ask("check b2 bob t x 4", 0)
@@ -233,8 +222,7 @@ test "full_ms is rounded up, and a refusal for good has it too" {
 }
 
 test "the limits are the named budget's, and a scheduled one is full at its reset" {
-  plan = `{"name": "plan", "per": "team", "limit": 12, "resets_every": "month"}`
-  var service = showing("{ten_in_ten}, {plan}")
+  var service = showing([per_user(10, "10s"), plan(12)])
   now = 31 * 86_400_000 - 60_000  // The last minute of January.
   expect service.ask("check c1 ann red x 8", now)
     == "allow c1 budget=u left=2 wait_ms=0 limit=10 full_ms=8000"
@@ -245,8 +233,8 @@ test "the limits are the named budget's, and a scheduled one is full at its rese
 }
 
 test "a trial rule's limits aren't shown, and a limit of 0 is always full" {
-  off = `{"name": "off", "per": "global", "actions": ["export"], "limit": 0, "refills_in": "1s"}`
-  var service = showing(ten_in_ten.replace("}", `, "trial": true}, `) + off)
+  off = TestRule { ..steady("off", "global", 0, "1s"), actions: ["export"] }
+  var service = showing([TestRule { ..per_user(10, "10s"), trial: true }, off])
   expect service.ask("check d1 ann t x 1", 0)
     == "allow d1 budget=- left=- wait_ms=0 limit=- full_ms=-"
   expect service.ask("check d2 ann t export 1", 0)
@@ -254,36 +242,33 @@ test "a trial rule's limits aren't shown, and a limit of 0 is always full" {
 }
 
 test "full_ms is exact for the largest budget" {
-  var service =
-    showing(`{"name": "u", "per": "user", "limit": 1000000000000, "refills_in": "366d"}`)
+  var service = showing([per_user(1_000_000_000_000, "366d")])
   expect service.ask("check e1 ann t x 1000000000000", 0)
     == "allow e1 budget=u left=0 wait_ms=0 limit=1000000000000 full_ms=31622400000"
   expect service.ask("check e2 bob t x 1", 0)
     == "allow e2 budget=u left=999999999999 wait_ms=0 limit=1000000000000 full_ms=1"
 }
 
-fn steady_config(limit: Int, refills_in: Str) -> Config {
-  rule = ten_in_ten.replace(`"10s"`, "\"{refills_in}\"").replace(": 10,", ": {limit},")
-  config.parse("\{\"rules\": [{rule}]}")
-}
-
 test "a new limit keeps the part of a unit that has refilled, and a new refill rounds it away" {
-  var service = Service.new(steady_config(10, "10s"))
+  var service = Service.new(config_of([per_user(10, "10s")]))
   expect service.ask("check g1 ann t x 10", 0) == "allow g1 budget=u left=0 wait_ms=0"
   (refills_in, wait_ms) = each(("10s", 455), ("11s", 1000))
-  _ = service.reload(steady_config(11, refills_in), 500)
+  _ = service.reload(config_of([per_user(11, refills_in)]), 500)
   expect service.ask("check g2 ann t x 2", 500) == "refuse g2 budget=u left=1 wait_ms={wait_ms}"
 }
 
 test "a budget refills while its limit keeps changing" {
-  var service = Service.new(steady_config(10, "2s"))
+  var service = Service.new(config_of([per_user(10, "2s")]))
   expect service.ask("check h1 ann t x 10", 0) == "allow h1 budget=u left=0 wait_ms=0"
-  for i in 1..=30 { _ = service.reload(steady_config(10 + i % 2, "2s"), 100 * i) }
+  for i in 1..=30 {
+    _ = service.reload(config_of([per_user(10 + i % 2, "2s")]), 100 * i)
+  }
+
   expect service.ask("check h2 ann t x 0", 3000) == "allow h2 budget=u left=10 wait_ms=0"
 }
 
 test "no datagram stops the server" (command: Bool, rest: List<u8>, now: Instant) {
-  var service = service_with(hourly)
+  var service = Service.new(config_of([hourly]))
   _ = service.answer(concat([if command { "check r1 " } else { "" }, rest]), now)
 
   // The datagram may have used any id or budget, but an hour later they're all free again.
@@ -310,13 +295,13 @@ fn other_traffic() -> List<Arrival> {
 }
 
 test "the proof about retransmissions covers a run with every kind of datagram" {
-  var service = service_with(hourly)
+  var service = Service.new(config_of([hourly]))
   first = arrival("check r1 ann red search {each(2, 4)}", 0)
   expect retransmission_is_free(edit service, first, other_traffic(), 2000) == true
 }
 
 test "the proof about waits covers a run with every kind of datagram" {
-  var service = service_with(hourly)
+  var service = Service.new(config_of([hourly]))
   _ = service.ask("check r1 ann red search 2", 0)
   cost = each(2, 4)
   first = arrival("check r2 ann red search {cost}", 0)
@@ -325,14 +310,14 @@ test "the proof about waits covers a run with every kind of datagram" {
 }
 
 test "the proof about full_ms covers a run with every kind of datagram" {
-  var service = service_with(hourly.replace(`"rules"`, `"show_limits": true, "rules"`))
+  var service = showing([hourly])
   _ = service.ask("check r1 ann red search 2", 0)
   first = arrival("check r2 ann red search {each(1, 2, 4)}", 0)
   expect full_ms_is_exact(edit service, first, other_traffic(), each(3_599_999, 3_600_000)) == true
 }
 
 test "the proof about overspending adds up what each owner was newly allowed" {
-  var service = service_with(hourly)
+  var service = Service.new(config_of([hourly]))
   (owner, spent) = each(("ann", 2), ("bob", 3), ("cat", 0))
   expect nobody_overspends(edit service, 0, owner, 0, other_traffic(), 100) == spent
 }
@@ -340,7 +325,7 @@ test "the proof about overspending adds up what each owner was newly allowed" {
 test "the proof about kinds counts the new verdicts that are still in their windows" {
   (at, allowed, refused) = each((100, 3, 2), (2010, 3, 2), (2011, 2, 2), (2031, 1, 1), (2051, 0, 0))
   last = arrival("check c1 cat red search {each(1, 4)}", at)
-  expect kinds_are_counted_apart(config.parse(hourly), other_traffic(), last)
+  expect kinds_are_counted_apart(config_of([hourly]), other_traffic(), last)
     == Tally { allowed, refused }
 }
 
@@ -349,19 +334,19 @@ fn Service.records(self, now: Instant) -> List<Record> {
 }
 
 test "only a new verdict has a record" {
-  var service = service_with(hourly)
+  var service = Service.new(config_of([hourly]))
   recorded = other_traffic().map(each => service.answer_and_record(each.datagram, each.at))
   expect recorded.filter_map(each => each.record?.time()) == [10, 20, 30, 40, 50]
 }
 
 test "a snapshot leaves out what has expired, even if it hasn't been swept" {
-  var service = service_with(hourly)
+  var service = Service.new(config_of([hourly]))
   _ = service.ask("check r1 ann red search 1", 0)
   expect [2000, 2001, 3_599_999, 3_600_000].map(now => service.records(now).size) == [4, 3, 3, 2]
 }
 
 test "a record that doesn't follow from the earlier ones isn't replayed" {
-  var service = service_with(hourly)
+  var service = Service.new(config_of([hourly]))
   request = Request { user: "ann", team: "red", action: "search", cost: 1 }
   expect service.replay(:verdict("r1", request, :allow("hourly", 2), 0))
   expect not service.replay(
@@ -386,11 +371,11 @@ const saved_before_show_limits: [Str] = [
 ]
 
 test "what was saved before show_limits still opens, and its verdicts keep their replies" {
-  var service = showing("")
+  var service = showing([])
   saved = codec.from_hex(saved_before_show_limits.join("")) else panic("not hex")
   for record in decode_chunk(saved) else panic("unreadable") { expect service.replay(record) }
 
-  _ = service.reload(Config { ..config.parse(hourly), show_limits: true }, 40)
+  _ = service.reload(config_of([hourly], show_limits: true), 40)
   expect service.ask("check r1 ann red search 1", 40) == "allow r1 budget=hourly left=2 wait_ms=0"
   expect service.ask("check r2 ann red search 3", 40)
     == "refuse r2 budget=hourly left=2 wait_ms=3599990"
@@ -400,20 +385,20 @@ test "what was saved before show_limits still opens, and its verdicts keep their
 }
 
 test "a reload that an older build saved is replayed with the rounding that it had" {
-  var service = Service.new(steady_config(10, "10s"))
+  var service = Service.new(config_of([per_user(10, "10s")]))
   request = Request { user: "ann", team: "t", action: "x", cost: 10 }
   records: List<Record> = [
     :verdict("g1", request, :allow("u", 0), 0),
-    :rules(steady_config(10, "10s"), 100),
+    :rules(config_of([per_user(10, "10s")]), 100),
     :verdict("g2", Request { ..request, cost: 1 }, :refuse("u", 0, 900), 100),
-    :rules(steady_config(11, "10s"), 500),
+    :rules(config_of([per_user(11, "10s")]), 500),
     :verdict("g3", Request { ..request, cost: 2 }, :refuse("u", 1, 910), 500),
   ]
   for record in records { expect service.replay(record) }
 }
 
 test "a large snapshot is split into chunks, and loses nothing" {
-  var service = service_with(hourly)
+  var service = Service.new(config_of([hourly]))
   for i in 0..2000 { _ = service.ask("check r{i} user-{i} red search 1", 0) }
   expect service.snapshot(0).size > 2 and service.records(0).size == 4002
 }
