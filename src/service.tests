@@ -1,7 +1,12 @@
-import codec
+// The tests of the parts, in records.tests and runs.tests, share these helpers.
 import ./rule_files { TestRule, file_of, per_user, plan, scheduled, steady }
 
 const hourly = scheduled("hourly", "user", 3, "hour")
+
+// A unit takes 360,000 ms to come back.
+const ten_an_hour = per_user(10, "1h")
+
+const one_owner = TestRule { ..hourly, max_owners: 1 }
 
 fn config_of(
   rules: [TestRule],
@@ -12,10 +17,44 @@ fn config_of(
   config.parse(file_of(rules, retry_window, max_remembered, show_limits))
 }
 
+fn showing(rules: [TestRule]) -> Service { Service.new(config_of(rules, show_limits: true)) }
+
+// Twenty users fill the rule's table, and spend all of their team's budget. One of them has a full
+// budget again after a second, and the rest after two.
+fn with_twenty_owners(is_trial: Bool, first_to_refill: Int) -> Service {
+  user = TestRule { ..steady("user", "user", 2, "2s"), trial: is_trial, max_owners: 20 }
+  var service = Service.new(config_of([user, steady("team", "team", 39, "39s")]))
+  for i in 0..20 {
+    cost = if i == first_to_refill { 1 } else { 2 }
+    expect service.ask("check r{i} user-{i} red search {cost}", 0).starts_with("allow")
+  }
+
+  service
+}
+
 fn Service.ask(edit self, text: Str, at: Instant) -> Text {
   reply = @answer(text, at) else panic("no reply")
   reply.trim()
 }
+
+fn arrival(text: Str, at: Instant) -> Arrival { Arrival { datagram: copy text.bytes, at } }
+
+// Has every kind of datagram, and none that takes anything more from Ann's budget.
+fn other_traffic() -> List<Arrival> {
+  [
+    arrival("check r1 ann red search 2", 10),
+    arrival("check r1 bob red search 1", 10),
+    arrival("check b1 bob red search 3", 20),
+    arrival("check b2 bob red search 1", 30),
+    arrival("check a1 ann red search 3", 40),
+    arrival("check a2 ann red search 0", 50),
+    arrival("check a3 ann red search lots", 60),
+    arrival("stats s1 hourly", 70),
+    arrival("noise", 80),
+  ]
+}
+
+// ## Retransmissions and ids
 
 test "a retransmission gets the original verdict for free, until the window ends" {
   var service = Service.new(config_of([hourly]))
@@ -47,6 +86,8 @@ test "a different request can't borrow an id's verdict" {
   expect service.ask("check r1 ann red search 1", 2) == original
 }
 
+// ## Counts
+
 test "stats reports a trial rule's counts, which leave out retransmissions" {
   var service = Service.new(config_of([TestRule { ..hourly, trial: true }]))
   for id in ["r1", "r2", "r2"] {
@@ -58,6 +99,8 @@ test "stats reports a trial rule's counts, which leave out retransmissions" {
   expect service.ask("stats s2 daily", 0) == "error s2 unknown_rule"
 }
 
+// ## Places for verdicts
+
 test "with no room for another verdict, new requests wait and retransmissions don't" {
   var service = Service.new(config_of([hourly], max_remembered: 1))
   original = service.ask("check r1 ann red search 1", 0)
@@ -65,9 +108,6 @@ test "with no room for another verdict, new requests wait and retransmissions do
   expect service.ask("check r1 ann red search 1", 2000) == original
   expect service.ask("check r2 ann red search 1", 2001) == "allow r2 budget=hourly left=1 wait_ms=0"
 }
-
-// A unit takes 360,000 ms to come back.
-const ten_an_hour = per_user(10, "1h")
 
 test "allowed verdicts and refusals fill their own places, and share one set of ids" {
   var service = Service.new(config_of([ten_an_hour], retry_window: "1m", max_remembered: 3))
@@ -129,7 +169,7 @@ test "a runaway caller's refusals shut nobody else out" {
   }
 }
 
-const one_owner = TestRule { ..hourly, max_owners: 1 }
+// ## Places for owners
 
 test "with no room for another owner, a newcomer waits until a budget is full again" {
   var service = Service.new(config_of([one_owner]))
@@ -168,19 +208,6 @@ test "a newcomer that's over a budget is told so, even when a rule is full" {
   expect service.ask("check r3 bob red search 3", 0) == "refuse r3 budget=team left=0 wait_ms=never"
 }
 
-// Twenty users fill the rule's table, and spend all of their team's budget. One of them has a full
-// budget again after a second, and the rest after two.
-fn with_twenty_owners(is_trial: Bool, first_to_refill: Int) -> Service {
-  user = TestRule { ..steady("user", "user", 2, "2s"), trial: is_trial, max_owners: 20 }
-  var service = Service.new(config_of([user, steady("team", "team", 39, "39s")]))
-  for i in 0..20 {
-    cost = if i == first_to_refill { 1 } else { 2 }
-    expect service.ask("check r{i} user-{i} red search {cost}", 0).starts_with("allow")
-  }
-
-  service
-}
-
 test "a newcomer who waits as advised gets a place as soon as any budget is full again" {
   var service = with_twenty_owners(is_trial: false, first_to_refill: each(0..20))
   expect service.ask("check a1 ann red search 1", 0) == "refuse a1 budget=team left=0 wait_ms=1000"
@@ -196,7 +223,7 @@ test "a trial rule tracks a newcomer as soon as any budget is full again" {
     == "counts s1 checked=22 over=1 over_but_allowed=1 untracked=0"
 }
 
-fn showing(rules: [TestRule]) -> Service { Service.new(config_of(rules, show_limits: true)) }
+// ## Showing limits
 
 test "with show_limits, verdicts give the limit and the time until it's left, and nothing else does" {
   var service = showing([per_user(10, "10s")])
@@ -249,6 +276,8 @@ test "full_ms is exact for the largest budget" {
     == "allow e2 budget=u left=999999999999 wait_ms=0 limit=1000000000000 full_ms=1"
 }
 
+// ## Changing the rules
+
 test "a new limit keeps the part of a unit that has refilled, and a new refill rounds it away" {
   var service = Service.new(config_of([per_user(10, "10s")]))
   expect service.ask("check g1 ann t x 10", 0) == "allow g1 budget=u left=0 wait_ms=0"
@@ -267,6 +296,8 @@ test "a budget refills while its limit keeps changing" {
   expect service.ask("check h2 ann t x 0", 3000) == "allow h2 budget=u left=10 wait_ms=0"
 }
 
+// ## Any datagram
+
 test "no datagram stops the server" (command: Bool, rest: List<u8>, now: Instant) {
   var service = Service.new(config_of([hourly]))
   _ = service.answer(concat([if command { "check r1 " } else { "" }, rest]), now)
@@ -275,130 +306,4 @@ test "no datagram stops the server" (command: Bool, rest: List<u8>, now: Instant
   later = Instant.of(now + 3_600_000) else return
   expect service.ask("check r1 ann red search 1", later)
     == "allow r1 budget=hourly left=2 wait_ms=0"
-}
-
-fn arrival(text: Str, at: Instant) -> Arrival { Arrival { datagram: copy text.bytes, at } }
-
-// Has every kind of datagram, and none that takes anything more from Ann's budget.
-fn other_traffic() -> List<Arrival> {
-  [
-    arrival("check r1 ann red search 2", 10),
-    arrival("check r1 bob red search 1", 10),
-    arrival("check b1 bob red search 3", 20),
-    arrival("check b2 bob red search 1", 30),
-    arrival("check a1 ann red search 3", 40),
-    arrival("check a2 ann red search 0", 50),
-    arrival("check a3 ann red search lots", 60),
-    arrival("stats s1 hourly", 70),
-    arrival("noise", 80),
-  ]
-}
-
-test "the proof about retransmissions covers a run with every kind of datagram" {
-  var service = Service.new(config_of([hourly]))
-  first = arrival("check r1 ann red search {each(2, 4)}", 0)
-  expect retransmission_is_free(edit service, first, other_traffic(), 2000) == true
-}
-
-test "the proof about waits covers a run with every kind of datagram" {
-  var service = Service.new(config_of([hourly]))
-  _ = service.ask("check r1 ann red search 2", 0)
-  cost = each(2, 4)
-  first = arrival("check r2 ann red search {cost}", 0)
-  retry = arrival("check r3 ann red search {cost}", each(3_599_999, 3_600_000))
-  expect wait_is_exact(edit service, first, other_traffic(), retry) == true
-}
-
-test "the proof about full_ms covers a run with every kind of datagram" {
-  var service = showing([hourly])
-  _ = service.ask("check r1 ann red search 2", 0)
-  first = arrival("check r2 ann red search {each(1, 2, 4)}", 0)
-  expect full_ms_is_exact(edit service, first, other_traffic(), each(3_599_999, 3_600_000)) == true
-}
-
-test "the proof about overspending adds up what each owner was newly allowed" {
-  var service = Service.new(config_of([hourly]))
-  (owner, spent) = each(("ann", 2), ("bob", 3), ("cat", 0))
-  expect nobody_overspends(edit service, 0, owner, 0, other_traffic(), 100) == spent
-}
-
-test "the proof about kinds counts the new verdicts that are still in their windows" {
-  (at, allowed, refused) = each((100, 3, 2), (2010, 3, 2), (2011, 2, 2), (2031, 1, 1), (2051, 0, 0))
-  last = arrival("check c1 cat red search {each(1, 4)}", at)
-  expect kinds_are_counted_apart(config_of([hourly]), other_traffic(), last)
-    == Tally { allowed, refused }
-}
-
-fn Service.records(self, now: Instant) -> List<Record> {
-  @snapshot(now).flat_map(chunk => decode_chunk(chunk) else panic("unreadable"))
-}
-
-test "only a new verdict has a record" {
-  var service = Service.new(config_of([hourly]))
-  recorded = other_traffic().map(each => service.answer_and_record(each.datagram, each.at))
-  expect recorded.filter_map(each => each.record?.time()) == [10, 20, 30, 40, 50]
-}
-
-test "a snapshot leaves out what has expired, even if it hasn't been swept" {
-  var service = Service.new(config_of([hourly]))
-  _ = service.ask("check r1 ann red search 1", 0)
-  expect [2000, 2001, 3_599_999, 3_600_000].map(now => service.records(now).size) == [4, 3, 3, 2]
-}
-
-test "a record that doesn't follow from the earlier ones isn't replayed" {
-  var service = Service.new(config_of([hourly]))
-  request = Request { user: "ann", team: "red", action: "search", cost: 1 }
-  expect service.replay(:verdict("r1", request, :allow("hourly", 2), 0))
-  expect not service.replay(
-    each(
-      :verdict("r1", request, :allow("hourly", 2), 0),
-      :verdict("r2", request, :allow("hourly", 2), 0),
-      :counts(1, Counts {}),
-      :meter(1, "ann", service.limiter.ledgers[0].meter("ann")),
-    )
-  )
-}
-
-// The server wrote these under `hourly` before it had show_limits: a snapshot with r1 and r2, and
-// then the record of r3.
-const saved_before_show_limits: [Str] = [
-  "c22f278397042f27f02e19d007a106df30fc58b9733299efe6d1f346686f75726c791a40420f00821a89eeeb",
-  "c1cd56c00c9a03c08a3ee01a40420f14c27ae200844305f963d76f4cf100010200c383da0043616e6e82c804",
-  "ab1c0100c20918427231831837134ad68b848a3e64dbf1df9bea43616e6e01437265644673656172636819d0",
-  "07c2830646686f75726c7902c20918427232831837134ad68b848a3e64dbf1df9bea43616e6e034372656446",
-  "73656172636819da07c3a23546686f75726c79021a76ee36",
-  "c4d68b427233848a3e64dbf1df9bea43616e6e014372656446736561726368c2830646686f75726c7901181e",
-]
-
-test "what was saved before show_limits still opens, and its verdicts keep their replies" {
-  var service = showing([])
-  saved = codec.from_hex(saved_before_show_limits.join("")) else panic("not hex")
-  for record in decode_chunk(saved) else panic("unreadable") { expect service.replay(record) }
-
-  _ = service.reload(config_of([hourly], show_limits: true), 40)
-  expect service.ask("check r1 ann red search 1", 40) == "allow r1 budget=hourly left=2 wait_ms=0"
-  expect service.ask("check r2 ann red search 3", 40)
-    == "refuse r2 budget=hourly left=2 wait_ms=3599990"
-  expect service.ask("check r3 ann red search 1", 40) == "allow r3 budget=hourly left=1 wait_ms=0"
-  expect service.ask("check r4 ann red search 1", 40)
-    == "allow r4 budget=hourly left=0 wait_ms=0 limit=3 full_ms=3599960"
-}
-
-test "a reload that an older build saved is replayed with the rounding that it had" {
-  var service = Service.new(config_of([per_user(10, "10s")]))
-  request = Request { user: "ann", team: "t", action: "x", cost: 10 }
-  records: List<Record> = [
-    :verdict("g1", request, :allow("u", 0), 0),
-    :rules(config_of([per_user(10, "10s")]), 100),
-    :verdict("g2", Request { ..request, cost: 1 }, :refuse("u", 0, 900), 100),
-    :rules(config_of([per_user(11, "10s")]), 500),
-    :verdict("g3", Request { ..request, cost: 2 }, :refuse("u", 1, 910), 500),
-  ]
-  for record in records { expect service.replay(record) }
-}
-
-test "a large snapshot is split into chunks, and loses nothing" {
-  var service = Service.new(config_of([hourly]))
-  for i in 0..2000 { _ = service.ask("check r{i} user-{i} red search 1", 0) }
-  expect service.snapshot(0).size > 2 and service.records(0).size == 4002
 }
