@@ -1,30 +1,41 @@
 // These tests run the real main on a simulated network and clock.
 import tasks
 import server/scenarios {
-  becomes_true, checkpoint, kill, move_clock, power_loss, read_file_bytes, reload_config,
-  remove_file, send_sigterm, set_disk_fault, start, udp_connect_to, wait, write_bytes, write_file,
+  CommandResult, becomes_true, checkpoint, kill, move_clock, power_loss, read_file_bytes,
+  reload_config, remove_file, send_sigterm, set_disk_fault, start, udp_connect_to, wait,
+  write_bytes, write_file,
 }
+import ./rule_files { TestRule, file_of, per_user, plan, scheduled, steady }
 
 with scenarios
 
-const arguments: [Str] = ["--listen", "127.0.0.1:8090", "--rules", "rules.json"]
+const in_memory: [Str] = ["--listen", "127.0.0.1:8090", "--rules", "rules.json"]
+const saving: [Str] = ["--listen", "127.0.0.1:8090", "--rules", "rules.json", "--data", "saved"]
 
-const rules = `
-  {"rules": [
-    {"name": "user", "per": "user", "actions": ["search"], "limit": 10, "refills_in": "10s"},
-    {"name": "exports", "per": "team", "actions": ["export"], "limit": 7, "resets_every": "day"}
-  ]}
-  `
+const searches = TestRule { ..steady("user", "user", 10, "10s"), actions: ["search"] }
+const exports = TestRule { ..scheduled("exports", "team", 7, "day"), actions: ["export"] }
+const two_rules = file_of([searches, exports], retry_window: none)
 
-fn with_server(scenario: fn()) {
-  scenarios.run(main, settings: arguments, files: [("rules.json", rules)], () => {
+// Starts a server on this file of rules, and connects the caller that `ask` uses by default.
+fn with_server(file: Str, arguments: [Str] = in_memory, autostart: Bool = true, scene: fn()) {
+  scenarios.run(main, autostart, settings: arguments, files: [("rules.json", file)], () => {
     udp_connect_to("app", 8090)
-    scenario()
+    scene()
   })
 }
 
-// Sends a datagram and returns the reply, or "" if there's none.
-fn ask(text: Str, from: Str = "app") -> Text { write_bytes(from, text, 1s).bytes().utf8_lossy() }
+// Runs a server that's expected to exit by itself.
+fn try_to_start(arguments: [Str]) -> CommandResult { scenarios.run_command(arguments.join(" ")) }
+
+// Connects the callers "app-0", "app-1" and so on, which each have a port of their own.
+fn connect_callers(count: Int) {
+  for i in 0..count { udp_connect_to("app-{i}", 8090) }
+}
+
+// Sends a datagram and returns the reply, or "" if there's none in time.
+fn ask(text: Str, from: Str = "app", timeout: Duration = 1s) -> Text {
+  write_bytes(from, text, timeout).bytes().utf8_lossy()
+}
 
 fn advised_wait(reply: Str) -> Duration {
   (_, digits) = reply.trim().cut_last('=')
@@ -37,8 +48,34 @@ fn ask_timed(text: Str) -> (Text, Duration) {
   (ask(text), sent_at)
 }
 
+// Writes the rules, sends SIGHUP, and returns what the server then prints.
+fn reload(file: Str) -> Text {
+  since = checkpoint()
+  reload_config([("rules.json", file)])
+  wait(10ms)
+  since.output()
+}
+
+const one_kept = "reloaded: 1 kept, 0 added, 0 removed\n"
+
+// Runs `action` in its own time, beside others in a `tasks.all`.
+fn after<T>(delay: Duration, action: fn() -> T) -> T {
+  wait(delay)
+  action()
+}
+
+type Millis = Int where 0 <= it <= 900
+
+fn ms(count: Millis) -> Duration { Duration.from_ms(count) }
+
+// After one change, this returns about half a second before the log's timer makes a snapshot.
+fn wait_for_hourly_snapshot() {
+  wait(1h, jumps: 1)
+  wait(56s)
+}
+
 test "a user spends a budget, and is allowed again after the advised wait" {
-  with_server(() => {
+  with_server(two_rules, () => {
     expect ask("check r1 ann red search 10") == "allow r1 budget=user left=0 wait_ms=0\n"
     refusal = ask("check r2 ann red search 2")
     expect refusal.starts_with("refuse r2 budget=user left=0 ")
@@ -49,13 +86,13 @@ test "a user spends a budget, and is allowed again after the advised wait" {
 }
 
 test "a cost above the limit is refused for good" {
-  with_server(() => {
+  with_server(two_rules, () => {
     expect ask("check r1 ann red search 11") == "refuse r1 budget=user left=10 wait_ms=never\n"
   })
 }
 
 test "setting the machine's date neither refills a budget nor lengthens a wait" {
-  with_server(() => {
+  with_server(two_rules, () => {
     (_, spent_at) = ask_timed("check r1 ann red search 10")
     jump = each(-1h, 1h)
     move_clock(jump)
@@ -65,7 +102,7 @@ test "setting the machine's date neither refills a budget nor lengthens a wait" 
 }
 
 test "a bad request gets an error, and anything else gets no reply" {
-  with_server(() => {
+  with_server(two_rules, () => {
     expect ask("check r1 ann red search lots") == "error r1 bad_request\n"
     expect ask("error r1 bad_request\n") == ""
     expect ask("check r2 ann red search 1{" ".repeat(3000)}") == ""
@@ -74,7 +111,7 @@ test "a bad request gets an error, and anything else gets no reply" {
 }
 
 test "SIGTERM stops the server at once" {
-  with_server(() => {
+  with_server(two_rules, () => {
     since = checkpoint()
     send_sigterm()
     expect since.exit_codes() == [0] and checkpoint().at - since.at < 1000
@@ -82,14 +119,14 @@ test "SIGTERM stops the server at once" {
 }
 
 test "an action that no rule covers is allowed" {
-  with_server(() => {
+  with_server(two_rules, () => {
     expect ask("check r1 ann red read 999") == "allow r1 budget=- left=- wait_ms=0\n"
   })
 }
 
 test "twenty servers that ask at once get no more than the budget between them" {
-  with_server(() => {
-    for i in 0..20 { udp_connect_to("app-{i}", 8090) }
+  with_server(two_rules, () => {
+    connect_callers(20)
     replies = simulate(only: [], () => {
       tasks.map_index(20, i => ask("check r{i} user-{i} red export 1", from: "app-{i}"))
     })
@@ -100,9 +137,8 @@ test "twenty servers that ask at once get no more than the budget between them" 
 }
 
 test "users who ask at the same time as a runaway caller are all allowed" {
-  file = rules.replace(`"rules"`, `"max_remembered": 5, "rules"`)
-  scenarios.run(main, settings: arguments, files: [("rules.json", file)], () => {
-    for i in 0..20 { udp_connect_to("app-{i}", 8090) }
+  with_server(file_of([searches, exports], max_remembered: 5), () => {
+    connect_callers(20)
 
     // Every fourth request fits its budget, and the rest never could.
     replies = simulate(only: [], () => {
@@ -122,26 +158,25 @@ test "users who ask at the same time as a runaway caller are all allowed" {
 }
 
 test "the server doesn't start with a bad or missing file of rules" {
-  file = each("rules.json", "other.json")
-  scenarios.run(main, autostart: false, settings: arguments, files: [(file, "[]")], () => {
-    result = scenarios.run_command(arguments.join(" "))
+  with_server("[]", autostart: false, () => {
+    if each(false, true) { remove_file("rules.json") }
+    result = try_to_start(in_memory)
     expect result.exit_code == 2 and result.stderr.contains("rules.json")
   })
 }
 
 test "a mistake in the rules is reported in plain text, which says where it is" {
-  (right, wrong, message) = each(
-    (`"limit": 7`, `"limit": -7`, `"rules[1].limit": must be 0 to 1000000000000`),
-    (`"name": "exports"`, `"name": "user"`, "two rules are named user"),
+  (wrong, message) = each(
+    (TestRule { ..exports, limit: -7 }, `"rules[1].limit": must be 0 to 1000000000000`),
+    (TestRule { ..exports, name: "user" }, "two rules are named user"),
   )
-  file = rules.replace(right, wrong)
-  scenarios.run(main, autostart: false, settings: arguments, files: [("rules.json", file)], () => {
-    expect scenarios.run_command(arguments.join(" ")).stderr == "verdicts: rules.json: {message}\n"
+  with_server(file_of([searches, wrong]), autostart: false, () => {
+    expect try_to_start(in_memory).stderr == "verdicts: rules.json: {message}\n"
   })
 }
 
 test "a daily budget comes back at midnight in UTC" {
-  with_server(() => {
+  with_server(two_rules, () => {
     _ = ask("check r1 ann red export 7")
     (refusal, refused_at) = ask_timed("check r2 bob red export 1")
     expect (refused_at + advised_wait(refusal)).ms() % 86_400_000 < 10  // The trip takes a few ms.
@@ -151,10 +186,10 @@ test "a daily budget comes back at midnight in UTC" {
 }
 
 test "copies of a request that arrive together, from different ports, are charged once" {
-  with_server(() => {
-    for i in 0..4 { udp_connect_to("port-{i}", 8090) }
+  with_server(two_rules, () => {
+    connect_callers(4)
     replies = simulate(only: [], () => {
-      tasks.map_index(4, i => ask("check r1 ann red export 2", from: "port-{i}"))
+      tasks.map_index(4, i => ask("check r1 ann red export 2", from: "app-{i}"))
     })
 
     expect replies.all(reply => reply == "allow r1 budget=exports left=5 wait_ms=0\n")
@@ -162,36 +197,16 @@ test "copies of a request that arrive together, from different ports, are charge
   })
 }
 
-fn file_of(rule: Str, settings: Str = `"retry_window": "1m"`) -> Text {
-  "\{{settings}, \"rules\": [{rule}]}"
-}
-
-fn steady_rule(limit: Int, refills_in: Str) -> Text {
-  "\{\"name\": \"u\", \"per\": \"user\", \"limit\": {limit}, \"refills_in\": \"{refills_in}\"}"
-}
-
-// Writes the rules, sends SIGHUP, and returns what the server then prints.
-fn reload(file: Str) -> Text {
-  since = checkpoint()
-  reload_config([("rules.json", file)])
-  wait(10ms)
-  since.output()
-}
-
-const one_kept = "reloaded: 1 kept, 0 added, 0 removed\n"
-
 test "SIGHUP enforces a trial rule and lowers its limit, and what was used stays used" {
-  trial = file_of(steady_rule(10, "10h").replace("}", `, "trial": true}`))
-  scenarios.run(main, settings: arguments, files: [("rules.json", trial)], () => {
-    udp_connect_to("app", 8090)
+  with_server(file_of([TestRule { ..per_user(10, "10h"), trial: true }]), () => {
     (allowed, spent_at) = ask_timed("check d1 ann t x 8")
     expect allowed == "allow d1 budget=- left=- wait_ms=0\n"
-    expect reload(file_of(steady_rule(10, "10h"))) == one_kept
+    expect reload(file_of([per_user(10, "10h")])) == one_kept
     (refusal, refused_at) = ask_timed("check d2 ann t x 3")
     expect refusal.starts_with("refuse d2 budget=u left=2 ")
     expect advised_wait(refusal) == 1h - (refused_at - spent_at)
 
-    expect reload(file_of(steady_rule(4, "4s"))) == one_kept
+    expect reload(file_of([per_user(4, "4s")])) == one_kept
     empty = ask("check d3 ann t x 1")
     expect empty.starts_with("refuse d3 budget=u left=0 ") and advised_wait(empty) <= 1s
     wait(advised_wait(empty))
@@ -200,18 +215,20 @@ test "SIGHUP enforces a trial rule and lowers its limit, and what was used stays
 }
 
 test "a bad file of rules is reported at SIGHUP, and changes nothing" {
-  with_server(() => {
+  with_server(two_rules, () => {
     _ = ask("check r1 ann red export 3")
     since = checkpoint()
-    expect reload(each("\{", "", rules.replace("exports", "user"))) == ""
+    same_names = file_of([searches, TestRule { ..exports, name: "user" }])
+    expect reload(each("\{", "", same_names)) == ""
     expect since.was_logged("verdicts: rules.json: ")
     expect ask("check r2 ann red export 3") == "allow r2 budget=exports left=1 wait_ms=0\n"
-    expect reload(rules.replace("exports", "mail")) == "reloaded: 1 kept, 1 added, 1 removed\n"
+    renamed = file_of([searches, TestRule { ..exports, name: "mail" }])
+    expect reload(renamed) == "reloaded: 1 kept, 1 added, 1 removed\n"
   })
 }
 
 test "a missing file of rules is reported at SIGHUP, and changes nothing" {
-  with_server(() => {
+  with_server(two_rules, () => {
     since = checkpoint()
     remove_file("rules.json")
     reload_config([])
@@ -221,13 +238,14 @@ test "a missing file of rules is reported at SIGHUP, and changes nothing" {
 }
 
 test "callers who ask during a reload are all answered, by the old rules or by the new" {
-  with_server(() => {
-    for i in 0..6 { udp_connect_to("app-{i}", 8090) }
+  with_server(two_rules, () => {
+    connect_callers(6)
+    raised = file_of([searches, TestRule { ..exports, limit: 100 }])
     (replies, _) = simulate(
       only: [],
       () => tasks.all(
         () => tasks.map_index(6, i => ask("check r{i} ann red export 1", from: "app-{i}")),
-        () => reload_config([("rules.json", rules.replace("7", "100"))]),
+        () => reload_config([("rules.json", raised)]),
       ),
     )
 
@@ -236,24 +254,8 @@ test "callers who ask during a reload are all answered, by the old rules or by t
   })
 }
 
-const saving: [Str] = ["--listen", "127.0.0.1:8090", "--rules", "rules.json", "--data", "saved"]
-
-fn plan(limit: Int) -> Text {
-  `{"name": "plan", "per": "team", "limit": LIMIT, "resets_every": "month"}`.replace(
-    "LIMIT",
-    "{limit}",
-  )
-}
-
-fn with_saving_server(file: Str, scenario: fn()) {
-  scenarios.run(main, settings: saving, files: [("rules.json", file)], () => {
-    udp_connect_to("app", 8090)
-    scenario()
-  })
-}
-
 test "spending, verdicts and counts outlive a kill, a reload and a start with other rules" {
-  with_saving_server(file_of(plan(100)), () => {
+  with_server(file_of([plan(100)]), saving, () => {
     allowed = "allow a1 budget=plan left=20 wait_ms=0\n"
     expect ask("check a1 ann red x 80") == allowed
     (refusal, refused_at) = ask_timed("check a2 ann red x 30")
@@ -268,33 +270,32 @@ test "spending, verdicts and counts outlive a kill, a reload and a start with ot
     expect ask("check a3 ann red x 0") == "allow a3 budget=plan left=20 wait_ms=0\n"
     expect ask("stats s1 plan") == "counts s1 checked=3 over=1 over_but_allowed=0 untracked=0\n"
 
-    expect reload(file_of(plan(50))) == one_kept
+    expect reload(file_of([plan(50)])) == one_kept
     expect ask("check b1 ann red x 0") == "allow b1 budget=plan left=0 wait_ms=0\n"
     expect ask("check b2 bob blue x 1") == "allow b2 budget=plan left=49 wait_ms=0\n"
     since = checkpoint()
     send_sigterm()
-    write_file("rules.json", file_of(plan(200)))
+    write_file("rules.json", file_of([plan(200)]))
     start([])
     expect ask("check b3 ann red x 0") == "allow b3 budget=plan left=120 wait_ms=0\n"
     expect ask("check b4 bob blue x 0") == "allow b4 budget=plan left=199 wait_ms=0\n"
     expect ask("check a2 ann red x 30") == refusal
     expect since.exit_codes() == [0] and since.output() == "listening on 127.0.0.1:8090\n"
 
-    second = scenarios.run_command(saving.join(" ").replace("8090", "8091"))
+    second =
+      try_to_start(["--listen", "127.0.0.1:8091", "--rules", "rules.json", "--data", "saved"])
     expect second.exit_code == 1 and second.stderr.contains("another process is using")
     expect reload("\{") == "" and since.was_logged("verdicts: rules.json: ")
     expect ask("check c1 ann red x 20") == "allow c1 budget=plan left=100 wait_ms=0\n"
-    expect reload(file_of(plan(200).replace("team", "user")))
+    expect reload(file_of([TestRule { ..plan(200), per: "user" }]))
       == "reloaded: 0 kept, 1 added, 1 removed\n"
     expect ask("check c2 ann red x 0") == "allow c2 budget=plan left=200 wait_ms=0\n"
     expect ask("stats s2 plan") == "counts s2 checked=1 over=0 over_but_allowed=0 untracked=0\n"
   })
 }
 
-fn one_a_second() -> Text { file_of(steady_rule(10, "10s"), `"retry_window": "1s"`) }
-
 test "budgets refill and windows run out while the server is down" {
-  with_saving_server(one_a_second(), () => {
+  with_server(file_of([per_user(10, "10s")], retry_window: "1s"), saving, () => {
     (allowed, spent_at) = ask_timed("check e1 ann t x 10")
     expect allowed == "allow e1 budget=u left=0 wait_ms=0\n"
     kill()
@@ -306,7 +307,7 @@ test "budgets refill and windows run out while the server is down" {
 }
 
 test "if the date has gone back, the clock carries on from the last saved time" {
-  with_saving_server(one_a_second(), () => {
+  with_server(file_of([per_user(10, "10s")], retry_window: "1s"), saving, () => {
     expect ask("check f1 ann t x 10") == "allow f1 budget=u left=0 wait_ms=0\n"
     kill()
     move_clock(-1h)
@@ -319,13 +320,13 @@ test "if the date has gone back, the clock carries on from the last saved time" 
 }
 
 test "a reload forgets no verdict, and each keeps the window that it was given with" {
-  with_saving_server(file_of(plan(100), `"retry_window": "1m", "max_remembered": 3`), () => {
+  with_server(file_of([plan(100)], retry_window: "1m", max_remembered: 3), saving, () => {
     first = "allow g1 budget=plan left=99 wait_ms=0\n"
     expect ask("check g1 ann red x 1") == first
     expect ask("check g2 ann red x 1") == "allow g2 budget=plan left=98 wait_ms=0\n"
-    expect reload(file_of(plan(100), `"retry_window": "1s", "max_remembered": 1`)) == one_kept
+    expect reload(file_of([plan(100)], retry_window: "1s", max_remembered: 1)) == one_kept
     expect ask("check g3 ann red x 1") == "error g3 busy\n"
-    expect reload(file_of(plan(100), `"retry_window": "1s", "max_remembered": 3`)) == one_kept
+    expect reload(file_of([plan(100)], retry_window: "1s", max_remembered: 3)) == one_kept
     expect ask("check g3 ann red x 1") == "allow g3 budget=plan left=97 wait_ms=0\n"
     expect ask("check g4 ann red x 1") == "error g4 busy\n"
     if each(false, true) { start([]) }
@@ -335,44 +336,39 @@ test "a reload forgets no verdict, and each keeps the window that it was given w
   })
 }
 
-fn plan_file(limit: Int, show_limits: Bool) -> Text {
-  file_of(plan(limit), "\"retry_window\": \"1m\", \"show_limits\": {show_limits}")
-}
-
 test "SIGHUP turns show_limits on and off, and a limit of 0 is full whatever was used" {
-  scenarios.run(main, settings: arguments, files: [("rules.json", file_of(plan(100)))], () => {
-    udp_connect_to("app", 8090)
+  with_server(file_of([plan(100)]), () => {
     expect ask("check f1 ann red x 80") == "allow f1 budget=plan left=20 wait_ms=0\n"
-    expect reload(plan_file(50, show_limits: true)) == one_kept
+    expect reload(file_of([plan(50)], show_limits: true)) == one_kept
     (reply, asked_at) = ask_timed("check f2 ann red x 0")
     full_ms = reply.trim().strip_prefix("allow f2 budget=plan left=0 wait_ms=0 limit=50 full_ms=")
     full_at = Moment.epoch() + asked_at + Duration.from_ms(full_ms?.to_int() else panic("{reply}"))
     expect "{full_at}".starts_with("2027-04-01T00:00:00.00")  // The trip takes a few ms.
 
-    expect reload(plan_file(0, show_limits: true)) == one_kept
+    expect reload(file_of([plan(0)], show_limits: true)) == one_kept
     expect ask("check f3 ann red x 0")
       == "allow f3 budget=plan left=0 wait_ms=0 limit=0 full_ms=0\n"
-    expect reload(plan_file(200, show_limits: false)) == one_kept
+    expect reload(file_of([plan(200)], show_limits: false)) == one_kept
     expect ask("check f4 ann red x 0") == "allow f4 budget=plan left=120 wait_ms=0\n"
   })
 }
 
 test "the server doesn't start if show_limits is neither true nor false" {
-  file = file_of(plan(100), `"show_limits": "yes"`)
-  scenarios.run(main, autostart: false, files: [("rules.json", file)], () => {
-    result = scenarios.run_command(arguments.join(" "))
+  file = `{"show_limits": "yes", "rules": []}`
+  with_server(file, autostart: false, () => {
+    result = try_to_start(in_memory)
     expect result.exit_code == 2 and result.stderr.contains("show_limits")
   })
 }
 
 test "a retransmission keeps its first reply when show_limits changes, and through restarts" {
   was_on = each(true, false)
-  with_saving_server(plan_file(100, show_limits: was_on), () => {
+  with_server(file_of([plan(100)], show_limits: was_on), saving, () => {
     requests: List<Text> = ["check r1 ann red x 80", "check r2 ann red x 30"]
     replies = requests.map(request => ask(request))
     expect replies.all(reply => reply.contains(" limit=100 full_ms=") == was_on)
 
-    changed = plan_file(90, show_limits: not was_on)
+    changed = file_of([plan(90)], show_limits: not was_on)
     if each(true, false) {
       expect reload(changed) == one_kept
       expect requests.map(request => ask(request)) == replies
@@ -390,15 +386,11 @@ test "a retransmission keeps its first reply when show_limits changes, and throu
   })
 }
 
-// `plan` and `all` always lose the same amount, unless a request is charged to only one.
-fn plan_and_all() -> Text {
-  all = plan(101).replace("plan", "all").replace("team", "global")
-  file_of("{plan(100)}, {all}", `"retry_window": "1h"`)
-}
-
 test "whatever fails, each request is charged once to all of its budgets, and keeps its verdict" {
-  with_saving_server(plan_and_all(), () => {
-    for i in 0..3 { udp_connect_to("app-{i}", 8090) }
+  // `plan` and `all` always lose the same amount, unless a request is charged to only one.
+  file = file_of([plan(100), scheduled("all", "global", 101, "month")], retry_window: "1h")
+  with_server(file, saving, () => {
+    connect_callers(3)
     earlier = ask("check e ann red x 10")
     first_tries = simulate(() => {
       replies = tasks.map_index(3, i => ask("check r{i} ann red x 1", from: "app-{i}"))
@@ -423,11 +415,11 @@ test "whatever fails, each request is charged once to all of its budgets, and ke
 }
 
 test "whatever fails, a reload that was announced is saved" {
-  with_saving_server(file_of(plan(100)), () => {
+  with_server(file_of([plan(100)]), saving, () => {
     _ = ask("check r1 ann red x 80")
-    printed = simulate(() => reload(file_of(plan(100).replace("plan", "other"))))
+    printed = simulate(() => reload(file_of([TestRule { ..plan(100), name: "other" }])))
     power_loss()
-    write_file("rules.json", file_of(plan(100)))
+    write_file("rules.json", file_of([plan(100)]))
     start([])
 
     // If the reload was saved, then `plan` was removed, and is now added again.
@@ -438,14 +430,14 @@ test "whatever fails, a reload that was announced is saved" {
 }
 
 test "if saving fails, the server sends no verdict, says why and exits with 1" {
-  with_saving_server(file_of(plan(100)), () => {
+  with_server(file_of([plan(100)]), saving, () => {
     _ = ask("check r1 ann red x 80")
     since = checkpoint()
     set_disk_fault(each(:full, :error))
     if each(true, false) {
       expect ask("check r2 ann red x 1") == ""
     } else {
-      expect reload(file_of(plan(100))) == ""
+      expect reload(file_of([plan(100)])) == ""
     }
 
     wait(5s)
@@ -481,7 +473,7 @@ fn Damage.apply(self, path: Str) {
 }
 
 test "the server doesn't start over damaged data, however often it's asked to" {
-  with_saving_server(file_of(plan(100)), () => {
+  with_server(file_of([plan(100)]), saving, () => {
     _ = ask("check last-id ann red x 80")
     damage = each(Damage.all)
 
@@ -492,14 +484,14 @@ test "the server doesn't start over damaged data, however often it's asked to" {
     if damage != :cut_in_half and each(true, false) { kill() } else { send_sigterm() }
     for path in journal_files { damage.apply(path) }
     for _ in 0..2 {
-      result = scenarios.run_command(saving.join(" "))
+      result = try_to_start(saving)
       expect result.exit_code == 1 and result.stderr.contains("verdicts: saved: the journal")
     }
   })
 }
 
 test "a last write that was cut short isn't damage" {
-  with_saving_server(file_of(plan(100)), () => {
+  with_server(file_of([plan(100)]), saving, () => {
     _ = ask("check r1 ann red x 80")
     _ = ask("check last-id ann red x 5")
     kill()
@@ -515,16 +507,11 @@ test "a last write that was cut short isn't damage" {
 }
 
 test "a folder that can't be used is reported" {
-  scenarios.run(main, autostart: false, files: [("rules.json", rules), ("saved", "a file")], () => {
-    result = scenarios.run_command(saving.join(" "))
+  with_server(two_rules, autostart: false, () => {
+    write_file("saved", "a file")
+    result = try_to_start(saving)
     expect result.exit_code == 1 and result.stderr.starts_with("verdicts: saved: ")
   })
-}
-
-// Runs `action` in its own time, beside others in a `tasks.all`.
-fn after<T>(delay: Duration, action: fn() -> T) -> T {
-  wait(delay)
-  action()
 }
 
 fn fail_syncs(length: Duration) {
@@ -534,7 +521,7 @@ fn fail_syncs(length: Duration) {
 }
 
 test "a failed sync is tried again, whether the request or SIGHUP comes first" {
-  with_saving_server(file_of(plan(100)), () => {
+  with_server(file_of([plan(100)]), saving, () => {
     expect ask("check a ann red x 1") == "allow a budget=plan left=99 wait_ms=0\n"
     since = checkpoint()
     (request_at, sighup_at) = each((1ms, 11ms), (11ms, 1ms))
@@ -553,8 +540,6 @@ test "a failed sync is tried again, whether the request or SIGHUP comes first" {
   })
 }
 
-type Millis = Int where 0 <= it <= 900
-
 type Work =
   | answering
   | reloading
@@ -564,14 +549,6 @@ type Work =
   | start
   | start_after_kill
 
-fn ms(count: Millis) -> Duration { Duration.from_ms(count) }
-
-// After one change, this returns about half a second before the log's timer makes a snapshot.
-fn wait_for_hourly_snapshot() {
-  wait(1h, jumps: 1)
-  wait(56s)
-}
-
 test "syncs that fail for under a second never stop the server, whatever it's doing" (
   work: Work,
   work_at: Millis,
@@ -580,10 +557,9 @@ test "syncs that fail for under a second never stop the server, whatever it's do
   failing_for: Millis,
 ) {
   set_time_limit(120s)
-  files: [(Str, [u8])] = [("rules.json", file_of(plan(100), `"retry_window": "2h"`))]
-  scenarios.run(main, autostart: work != :first_start, settings: saving, files, () => {
-    for i in 0..2 { udp_connect_to("app-{i}", 8090) }
-    udp_connect_to("app", 8090)
+  file = file_of([plan(100)], retry_window: "2h")
+  with_server(file, saving, autostart: work != :first_start, () => {
+    connect_callers(2)
     if work != :first_start { _ = ask("check early bob blue x 1") }
     if work == :start { send_sigterm() }
     if work == :start_after_kill { kill() }
@@ -591,7 +567,7 @@ test "syncs that fail for under a second never stop the server, whatever it's do
     since = checkpoint()
     (replies, _, _) = tasks.all(
       () => tasks.map_index(2, i => after(ms(requests_at[i]), () => {
-        write_bytes("app-{i}", "check r{i} ann red x 1", 3s).bytes().utf8_lossy()
+        ask("check r{i} ann red x 1", from: "app-{i}", timeout: 3s)
       })),
       () => after(ms(work_at), () => match work {
         :answering | :hourly_snapshot => {}
@@ -620,7 +596,7 @@ test "syncs that fail for under a second never stop the server, whatever it's do
 }
 
 test "a request is saved once, though it comes just after any of a snapshot's syncs has failed" {
-  with_saving_server(file_of(plan(100)), () => {
+  with_server(file_of([plan(100)]), saving, () => {
     _ = ask("check a ann red x 1")
     wait_for_hourly_snapshot()
     since = checkpoint()
@@ -646,15 +622,15 @@ test "a request is saved once, though it comes just after any of a snapshot's sy
 }
 
 test "a retransmission is free though it waits for a reload that's longer than its window" {
-  with_saving_server(file_of(plan(100), `"retry_window": "1s"`), () => {
+  with_server(file_of([plan(100)], retry_window: "1s"), saving, () => {
     first = "allow k budget=plan left=90 wait_ms=0\n"
     expect ask("check k ann t x 10") == first
 
     // Work takes no time in a scene, so a slow disk makes the pause.
     set_disk_fault(:slow(3s))
     (_, again, _) = tasks.all(
-      () => reload_config([("rules.json", file_of(plan(101), `"retry_window": "1s"`))]),
-      () => after(200ms, () => write_bytes("app", "check k ann t x 10", 10s).bytes().utf8_lossy()),
+      () => reload_config([("rules.json", file_of([plan(101)], retry_window: "1s"))]),
+      () => after(200ms, () => ask("check k ann t x 10", timeout: 10s)),
       () => after(300ms, () => set_disk_fault(:ok)),
     )
 
@@ -672,7 +648,7 @@ type Holdup = slow_sync | failing_sync | stalled_file | stalled_bad_file | stall
 
 // Sends SIGHUP, and keeps the reload from ending for `length`.
 fn Holdup.reload(self, length: Duration) {
-  file = if self == :stalled_bad_file { "\{" } else { file_of(plan(100), `"retry_window": "1s"`) }
+  file = if self == :stalled_bad_file { "\{" } else { file_of([plan(100)], retry_window: "1s") }
   write_file("rules.json", file)
   set_disk_fault(
     match self {
@@ -692,18 +668,19 @@ test "no reload makes a retransmission cost anything, or adds more than its paus
   reload_at: Millis,
   again_at: Millis,
 ) {
-  settings = if holdup == :stalled_file_in_memory { arguments } else { saving }
-  file = file_of(plan(100), `"retry_window": "1s"`)
-  scenarios.run(main, settings: settings, files: [("rules.json", file)], () => {
-    for name in ["app", "first", "again"] { udp_connect_to(name, 8090) }
+  arguments = if holdup == :stalled_file_in_memory { in_memory } else { saving }
+  file = file_of([plan(100)], retry_window: "1s")
+  with_server(file, arguments, () => {
+    for name in ["first", "again"] { udp_connect_to(name, 8090) }
     _ = ask("check expired bob blue x 1")
     wait(1s)
     since = checkpoint()
     (first, again, reloaded_at) = tasks.all(
       () => ask("check k ann red x 10", from: "first"),
-      () => after(ms(again_at) + 50ms, () => {
-        write_bytes("again", "check k ann red x 10", 10s).bytes().utf8_lossy()
-      }),
+      () => after(
+        ms(again_at) + 50ms,
+        () => ask("check k ann red x 10", from: "again", timeout: 10s),
+      ),
       () => after(ms(reload_at) + 50ms, () => {
         for i, length in lengths {
           holdup.reload(ms(length))
@@ -729,16 +706,13 @@ test "no reload makes a retransmission cost anything, or adds more than its paus
 fn is_about_rules(line: Text) -> Bool { line.contains("verdicts: rules.json: ") }
 
 test "a window runs during a stall that isn't a reload" {
-  with_saving_server(file_of(plan(100), `"retry_window": "1s"`), () => {
+  with_server(file_of([plan(100)], retry_window: "1s"), saving, () => {
     udp_connect_to("other", 8090)
     _ = ask("check k ann red x 10")
     set_disk_fault(:slow(3s))
     (_, again, _) = tasks.all(
       () => ask("check o bob blue x 1", from: "other"),
-      () => after(
-        200ms,
-        () => write_bytes("app", "check k ann red x 10", 10s).bytes().utf8_lossy(),
-      ),
+      () => after(200ms, () => ask("check k ann red x 10", timeout: 10s)),
       () => after(300ms, () => set_disk_fault(:ok)),
     )
 
@@ -747,7 +721,7 @@ test "a window runs during a stall that isn't a reload" {
 }
 
 test "correcting a date that was too early, and restarting, gives nothing back" {
-  with_saving_server(file_of(steady_rule(10, "1h")), () => {
+  with_server(file_of([per_user(10, "1h")]), saving, () => {
     send_sigterm()
     wait(2h)
     move_clock(-3h)
@@ -781,10 +755,10 @@ test "only time that really passed refills a steady budget or ends a window, how
   early_by: Hours,
   lives: [Life; 2],
 ) {
-  slow = steady_rule(100, "100h").replace("}", `, "actions": ["x"]}`)
-  daily = `{"name": "daily", "per": "user", "actions": ["y"], "limit": 1, "resets_every": "day"}`
-  file = file_of("{slow}, {daily}", `"retry_window": "90m"`)
-  with_saving_server(file, () => {
+  slow = TestRule { ..per_user(100, "100h"), actions: ["x"] }
+  daily = TestRule { ..scheduled("daily", "user", 1, "day"), actions: ["y"] }
+  file = file_of([slow, daily], retry_window: "90m")
+  with_server(file, saving, () => {
     send_sigterm()
     clock_began_at = checkpoint().at
     move_clock(-1h * early_by)
@@ -824,7 +798,7 @@ test "only time that really passed refills a steady budget or ends a window, how
 }
 
 test "whatever fails in a start, the date's jump is skipped exactly once" {
-  with_saving_server(file_of(steady_rule(10, "10h")), () => {
+  with_server(file_of([per_user(10, "10h")]), saving, () => {
     move_clock(3h)
     _ = ask("check k ann t x 10")
     kill()
@@ -840,7 +814,7 @@ test "whatever fails in a start, the date's jump is skipped exactly once" {
 }
 
 test "a jump of the date that's undone after the last save gives nothing back" {
-  with_saving_server(file_of(steady_rule(10, "1h")), () => {
+  with_server(file_of([per_user(10, "1h")]), saving, () => {
     move_clock(3h)
     first = ask("check k ann t x 10")
     kill()
@@ -852,10 +826,10 @@ test "a jump of the date that's undone after the last save gives nothing back" {
 }
 
 test "a budget refills while its limit keeps changing, and a restart agrees" {
-  with_saving_server(file_of(steady_rule(10, "2s")), () => {
+  with_server(file_of([per_user(10, "2s")]), saving, () => {
     expect ask("check h1 ann t x 10") == "allow h1 budget=u left=0 wait_ms=0\n"
     for i in 1..=30 {
-      expect reload(file_of(steady_rule(10 + i % 2, "2s"))) == one_kept
+      expect reload(file_of([per_user(10 + i % 2, "2s")])) == one_kept
 
       // The restart has to work out this exact wait again.
       if i == 1 { expect ask("check w ann t x 11").starts_with("refuse w ") }
