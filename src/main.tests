@@ -9,15 +9,15 @@ import ./rule_files { TestRule, file_of, per_user, plan, scheduled, steady }
 
 with scenarios
 
-const in_memory: [Str] = ["--listen", "127.0.0.1:8090", "--rules", "rules.json"]
-const saving: [Str] = ["--listen", "127.0.0.1:8090", "--rules", "rules.json", "--data", "saved"]
+pub const in_memory: [Str] = ["--listen", "127.0.0.1:8090", "--rules", "rules.json"]
+pub const saving: [Str] = ["--listen", "127.0.0.1:8090", "--rules", "rules.json", "--data", "saved"]
 
-const searches = TestRule { ..steady("user", "user", 10, "10s"), actions: ["search"] }
-const exports = TestRule { ..scheduled("exports", "team", 7, "day"), actions: ["export"] }
-const two_rules = file_of([searches, exports], retry_window: none)
+pub const searches = TestRule { ..steady("user", "user", 10, "10s"), actions: ["search"] }
+pub const exports = TestRule { ..scheduled("exports", "team", 7, "day"), actions: ["export"] }
+pub const two_rules = file_of([searches, exports], retry_window: none)
 
 // Starts a server on this file of rules, and connects the caller that `ask` uses by default.
-fn with_server(file: Str, arguments: [Str] = in_memory, autostart: Bool = true, scene: fn()) {
+pub fn with_server(file: Str, arguments: [Str] = in_memory, autostart: Bool = true, scene: fn()) {
   scenarios.run(main, autostart, settings: arguments, files: [("rules.json", file)], () => {
     udp_connect_to("app", 8090)
     scene()
@@ -25,89 +25,55 @@ fn with_server(file: Str, arguments: [Str] = in_memory, autostart: Bool = true, 
 }
 
 // Runs a server that's expected to exit by itself.
-fn try_to_start(arguments: [Str]) -> CommandResult { scenarios.run_command(arguments.join(" ")) }
+pub fn try_to_start(arguments: [Str]) -> CommandResult {
+  scenarios.run_command(arguments.join(" "))
+}
 
 // Connects the callers "app-0", "app-1" and so on, which each have a port of their own.
-fn connect_callers(count: Int) {
+pub fn connect_callers(count: Int) {
   for i in 0..count { udp_connect_to("app-{i}", 8090) }
 }
 
 // Sends a datagram and returns the reply, or "" if there's none in time.
-fn ask(text: Str, from: Str = "app", timeout: Duration = 1s) -> Text {
+pub fn ask(text: Str, from: Str = "app", timeout: Duration = 1s) -> Text {
   write_bytes(from, text, timeout).bytes().utf8_lossy()
 }
 
-fn advised_wait(reply: Str) -> Duration {
+pub fn advised_wait(reply: Str) -> Duration {
   (_, digits) = reply.trim().cut_last('=')
   Duration.from_ms(digits?.to_int() else panic("no wait in {reply}"))
 }
 
 // Returns a request's reply, and the machine's date at which it was sent.
-fn ask_timed(text: Str) -> (Text, Duration) {
+pub fn ask_timed(text: Str) -> (Text, Duration) {
   sent_at = Duration.from_ms(checkpoint().at)
   (ask(text), sent_at)
 }
 
 // Writes the rules, sends SIGHUP, and returns what the server then prints.
-fn reload(file: Str) -> Text {
+pub fn reload(file: Str) -> Text {
   since = checkpoint()
   reload_config([("rules.json", file)])
   wait(10ms)
   since.output()
 }
 
-const one_kept = "reloaded: 1 kept, 0 added, 0 removed\n"
+pub const one_kept = "reloaded: 1 kept, 0 added, 0 removed\n"
 
 // Runs `action` in its own time, beside others in a `tasks.all`.
-fn after<T>(delay: Duration, action: fn() -> T) -> T {
+pub fn after<T>(delay: Duration, action: fn() -> T) -> T {
   wait(delay)
   action()
 }
 
-type Millis = Int where 0 <= it <= 900
+pub type Millis = Int where 0 <= it <= 900
 
-fn ms(count: Millis) -> Duration { Duration.from_ms(count) }
+pub fn ms(count: Millis) -> Duration { Duration.from_ms(count) }
 
 // After one change, this returns about half a second before the log's timer makes a snapshot.
-fn wait_for_hourly_snapshot() {
+pub fn wait_for_hourly_snapshot() {
   wait(1h, jumps: 1)
   wait(56s)
-}
-
-test "a user spends a budget, and is allowed again after the advised wait" {
-  with_server(two_rules, () => {
-    expect ask("check r1 ann red search 10") == "allow r1 budget=user left=0 wait_ms=0\n"
-    refusal = ask("check r2 ann red search 2")
-    expect refusal.starts_with("refuse r2 budget=user left=0 ")
-    expect ask("check r3 bob red search 1") == "allow r3 budget=user left=9 wait_ms=0\n"
-    wait(advised_wait(refusal))
-    expect ask("check r4 ann red search 2") == "allow r4 budget=user left=0 wait_ms=0\n"
-  })
-}
-
-test "a cost above the limit is refused for good" {
-  with_server(two_rules, () => {
-    expect ask("check r1 ann red search 11") == "refuse r1 budget=user left=10 wait_ms=never\n"
-  })
-}
-
-test "setting the machine's date neither refills a budget nor lengthens a wait" {
-  with_server(two_rules, () => {
-    (_, spent_at) = ask_timed("check r1 ann red search 10")
-    jump = each(-1h, 1h)
-    move_clock(jump)
-    (refusal, refused_at) = ask_timed("check r2 ann red search 2")
-    expect refused_at - jump + advised_wait(refusal) == spent_at + 2s
-  })
-}
-
-test "a bad request gets an error, and anything else gets no reply" {
-  with_server(two_rules, () => {
-    expect ask("check r1 ann red search lots") == "error r1 bad_request\n"
-    expect ask("error r1 bad_request\n") == ""
-    expect ask("check r2 ann red search 1{" ".repeat(3000)}") == ""
-    expect ask("check r3 ann red search 1") == "allow r3 budget=user left=9 wait_ms=0\n"
-  })
 }
 
 test "SIGTERM stops the server at once" {
@@ -115,45 +81,6 @@ test "SIGTERM stops the server at once" {
     since = checkpoint()
     send_sigterm()
     expect since.exit_codes() == [0] and checkpoint().at - since.at < 1000
-  })
-}
-
-test "an action that no rule covers is allowed" {
-  with_server(two_rules, () => {
-    expect ask("check r1 ann red read 999") == "allow r1 budget=- left=- wait_ms=0\n"
-  })
-}
-
-test "twenty servers that ask at once get no more than the budget between them" {
-  with_server(two_rules, () => {
-    connect_callers(20)
-    replies = simulate(only: [], () => {
-      tasks.map_index(20, i => ask("check r{i} user-{i} red export 1", from: "app-{i}"))
-    })
-
-    expect replies.count(reply => reply.starts_with("allow")) == 7
-    expect replies.count(reply => reply.starts_with("refuse")) == 13
-  })
-}
-
-test "users who ask at the same time as a runaway caller are all allowed" {
-  with_server(file_of([searches, exports], max_remembered: 5), () => {
-    connect_callers(20)
-
-    // Every fourth request fits its budget, and the rest never could.
-    replies = simulate(only: [], () => {
-      tasks.map_index(20, i => {
-        request = if i % 4 == 3 { "user-{i} red search 1" } else { "bot red search 11" }
-        ask("check r{i} {request}", from: "app-{i}")
-      })
-    })
-
-    for i in 3..20 by 4 {
-      expect replies[i] == "allow r{i} budget=user left=9 wait_ms=0\n"
-    }
-
-    expect replies.count(reply => reply.starts_with("refuse")) == 5
-    expect replies.count(reply => reply.ends_with(" busy\n")) == 10
   })
 }
 
@@ -172,28 +99,6 @@ test "a mistake in the rules is reported in plain text, which says where it is" 
   )
   with_server(file_of([searches, wrong]), autostart: false, () => {
     expect try_to_start(in_memory).stderr == "verdicts: rules.json: {message}\n"
-  })
-}
-
-test "a daily budget comes back at midnight in UTC" {
-  with_server(two_rules, () => {
-    _ = ask("check r1 ann red export 7")
-    (refusal, refused_at) = ask_timed("check r2 bob red export 1")
-    expect (refused_at + advised_wait(refusal)).ms() % 86_400_000 < 10  // The trip takes a few ms.
-    wait(advised_wait(refusal))
-    expect ask("check r3 bob red export 1") == "allow r3 budget=exports left=6 wait_ms=0\n"
-  })
-}
-
-test "copies of a request that arrive together, from different ports, are charged once" {
-  with_server(two_rules, () => {
-    connect_callers(4)
-    replies = simulate(only: [], () => {
-      tasks.map_index(4, i => ask("check r1 ann red export 2", from: "app-{i}"))
-    })
-
-    expect replies.all(reply => reply == "allow r1 budget=exports left=5 wait_ms=0\n")
-    expect ask("check r2 ann red export 0") == "allow r2 budget=exports left=5 wait_ms=0\n"
   })
 }
 
@@ -291,31 +196,6 @@ test "spending, verdicts and counts outlive a kill, a reload and a start with ot
       == "reloaded: 0 kept, 1 added, 1 removed\n"
     expect ask("check c2 ann red x 0") == "allow c2 budget=plan left=200 wait_ms=0\n"
     expect ask("stats s2 plan") == "counts s2 checked=1 over=0 over_but_allowed=0 untracked=0\n"
-  })
-}
-
-test "budgets refill and windows run out while the server is down" {
-  with_server(file_of([per_user(10, "10s")], retry_window: "1s"), saving, () => {
-    (allowed, spent_at) = ask_timed("check e1 ann t x 10")
-    expect allowed == "allow e1 budget=u left=0 wait_ms=0\n"
-    kill()
-    wait(3s)
-    start([])
-    wait(spent_at + 3500ms - Duration.from_ms(checkpoint().at))
-    expect ask("check e1 ann t x 10") == "refuse e1 budget=u left=3 wait_ms=6500\n"
-  })
-}
-
-test "if the date has gone back, the clock carries on from the last saved time" {
-  with_server(file_of([per_user(10, "10s")], retry_window: "1s"), saving, () => {
-    expect ask("check f1 ann t x 10") == "allow f1 budget=u left=0 wait_ms=0\n"
-    kill()
-    move_clock(-1h)
-    start([])
-    refusal = ask("check f2 ann t x 1")
-    expect refusal.starts_with("refuse f2 budget=u left=0 ") and advised_wait(refusal) <= 1s
-    wait(advised_wait(refusal))
-    expect ask("check f3 ann t x 1") == "allow f3 budget=u left=0 wait_ms=0\n"
   })
 }
 
@@ -717,111 +597,6 @@ test "a window runs during a stall that isn't a reload" {
     )
 
     expect again == "allow k budget=plan left=80 wait_ms=0\n"
-  })
-}
-
-test "correcting a date that was too early, and restarting, gives nothing back" {
-  with_server(file_of([per_user(10, "1h")]), saving, () => {
-    send_sigterm()
-    wait(2h)
-    move_clock(-3h)
-    start([])
-    allowed = "allow f1 budget=u left=0 wait_ms=0\n"
-    expect ask("check f1 ann t x 10") == allowed
-    move_clock(3h)
-    refusal = ask("check f2 ann t x 10")
-    expect refusal.starts_with("refuse f2 budget=u left=0 ")
-    if each(true, false) { send_sigterm() } else { kill() }
-    start([])
-    expect ask("check f3 ann t x 0") == "allow f3 budget=u left=0 wait_ms=0\n"
-    expect ask("check f1 ann t x 10") == allowed and ask("check f2 ann t x 10") == refusal
-    expect ask("stats s1 u") == "counts s1 checked=3 over=1 over_but_allowed=0 untracked=0\n"
-
-    send_sigterm()
-    wait(30m)
-    start([])
-    expect ask("check f4 ann t x 0") == "allow f4 budget=u left=5 wait_ms=0\n"
-  })
-}
-
-type Hours = Int where 0 <= it <= 30
-type Save = verdict | reload | stop
-type Ending = kill | power_loss | sigterm
-
-// While the server runs, the date is put forward and something is saved. Then it's down for a time.
-data Life { jump: Hours, save: Save, ending: Ending, down: Hours }
-
-test "only time that really passed refills a steady budget or ends a window, however the date jumps" (
-  early_by: Hours,
-  lives: [Life; 2],
-) {
-  slow = TestRule { ..per_user(100, "100h"), actions: ["x"] }
-  daily = TestRule { ..scheduled("daily", "user", 1, "day"), actions: ["y"] }
-  file = file_of([slow, daily], retry_window: "90m")
-  with_server(file, saving, () => {
-    send_sigterm()
-    clock_began_at = checkpoint().at
-    move_clock(-1h * early_by)
-    start([])
-    first = ask("check k ann t x 100")
-    _ = ask("check d ann t y 1")
-    var hours_down = 0
-    for i, life in lives {
-      // The first jump is at least enough to put the date right.
-      move_clock(1h * (life.jump + if i == 0 { early_by } else { 0 }))
-      match life.save {
-        :verdict => _ = ask("check save-{i} bob t x 1")
-        :reload => expect reload(file) != ""
-        :stop => send_sigterm()
-      }
-
-      if life.save != :stop {
-        match life.ending {
-          :kill => kill()
-          :power_loss => power_loss()
-          :sigterm => send_sigterm()
-        }
-      }
-
-      wait(1h * life.down, jumps: 1)
-      hours_down += life.down
-      start([])
-      expect ask("check x{i} ann t x 0") == "allow x{i} budget=u left={hours_down} wait_ms=0\n"
-      expect (ask("check k ann t x 100") == first) == (hours_down < 2)
-
-      // Resets still fall by the date at startup.
-      has_reset = checkpoint().at / 86_400_000 > clock_began_at / 86_400_000
-      expect ask("check y{i} ann t y 0")
-        == "allow y{i} budget=daily left={Int(has_reset)} wait_ms=0\n"
-    }
-  })
-}
-
-test "whatever fails in a start, the date's jump is skipped exactly once" {
-  with_server(file_of([per_user(10, "10h")]), saving, () => {
-    move_clock(3h)
-    _ = ask("check k ann t x 10")
-    kill()
-    wait(1h, jumps: 1)
-
-    // No server could tell another jump, while it's down, from time passing.
-    simulate(except: [:clock_jump], () => start([]))
-    power_loss()
-    start([])
-    expect ask("check x ann t x 0") == "allow x budget=u left=1 wait_ms=0\n"
-    expect ask("check k ann t x 10").starts_with("refuse k ")
-  })
-}
-
-test "a jump of the date that's undone after the last save gives nothing back" {
-  with_server(file_of([per_user(10, "1h")]), saving, () => {
-    move_clock(3h)
-    first = ask("check k ann t x 10")
-    kill()
-    move_clock(each(-1h, -3h, -5h))
-    start([])
-    expect ask("check x ann t x 0") == "allow x budget=u left=0 wait_ms=0\n"
-    expect ask("check k ann t x 10") == first
   })
 }
 
