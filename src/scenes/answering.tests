@@ -4,7 +4,7 @@ import server/scenarios { wait }
 import ../main {
   advised_wait, ask, ask_timed, connect_callers, exports, searches, two_rules, with_server,
 }
-import ../rule_files { file_of }
+import ../rule_files { file_of, plan }
 
 with scenarios
 
@@ -47,6 +47,17 @@ test "a bad request gets an error, and anything else gets no reply" {
     expect ask("error r1 bad_request\n") == ""
     expect ask("check r2 ann red search 1{" ".repeat(3000)}") == ""
     expect ask("check r3 ann red search 1") == "allow r3 budget=user left=9 wait_ms=0\n"
+  })
+}
+
+test "spacing makes no difference to a request, up to a datagram of 2,048 bytes" {
+  with_server(file_of([plan(100)]), () => {
+    first = "allow b1 budget=plan left=93 wait_ms=0\n"
+    expect ask("check b1 ann red x 7") == first
+    expect ask("check  b1\tann red x 007\r\n") == first
+    expect ask("check b2 ann red x 1".pad_end(2048)) == "allow b2 budget=plan left=92 wait_ms=0\n"
+    expect ask("check b3 ann red x 1".pad_end(2049)) == ""
+    expect ask("check b4 ann red x 0") == "allow b4 budget=plan left=92 wait_ms=0\n"
   })
 }
 

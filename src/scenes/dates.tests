@@ -83,6 +83,23 @@ test "a jump of the date that's undone after the last save gives nothing back" {
   })
 }
 
+test "a jump of the date is time down until a save notes it, as the hourly snapshot does" {
+  with_server(file_of([per_user(10, "10h")]), saving, () => {
+    first = "allow f1 budget=u left=0 wait_ms=0\n"
+    expect ask("check f1 ann t x 10") == first
+    move_clock(3h)
+
+    // Neither of these saves anything.
+    expect ask("check f1 ann t x 10") == first
+    expect ask("stats s1 u") == "counts s1 checked=1 over=0 over_but_allowed=0 untracked=0\n"
+    (idle, left) = each((0m, 3), (66m, 1))
+    wait(idle)
+    kill()
+    start([])
+    expect ask("check f2 ann t x 0") == "allow f2 budget=u left={left} wait_ms=0\n"
+  })
+}
+
 test "only time that really passed refills a steady budget or ends a window, however the date jumps" (
   early_by: Hours,
   lives: [Life; 2],

@@ -1,10 +1,10 @@
 // Retry windows stop during a reload's pause, and during no other.
 import tasks
 import server/scenarios {
-  becomes_true, checkpoint, kill, reload_config, set_disk_fault, start, udp_connect_to, wait,
-  write_file,
+  becomes_true, checkpoint, kill, reload_config, send_sigterm, set_disk_fault, start,
+  udp_connect_to, wait, write_file,
 }
-import ../main { Millis, after, ask, in_memory, ms, saving, with_server }
+import ../main { Millis, after, ask, ask_timed, in_memory, ms, one_kept, saving, with_server }
 import ../rule_files { file_of, plan }
 
 with scenarios
@@ -90,6 +90,23 @@ test "no reload makes a retransmission cost anything, or adds more than its paus
     // The window's second has passed outside the reloads.
     wait(Duration.from_ms(max(reloaded_at + 1000 - reload_at - checkpoint().at, 0)))
     expect ask("check k ann red x 10") == "allow k budget=plan left=80 wait_ms=0\n"
+  })
+}
+
+test "what a pause adds to a window outlives a stop, and a crash takes it back" {
+  with_server(file_of([plan(100)], retry_window: "5s"), saving, () => {
+    (first, asked_at) = ask_timed("check e1 ann red x 10")
+    expect first == "allow e1 budget=plan left=90 wait_ms=0\n"
+    since = checkpoint()
+    set_disk_fault(:slow(3s))
+    _ = tasks.all(() => reload_config([]), () => after(300ms, () => set_disk_fault(:ok)))
+    expect becomes_true(4s, () => since.output() == one_kept)
+    has_crashed = each(false, true)
+    if has_crashed { kill() } else { send_sigterm() }
+    start([])
+    wait(asked_at + 6500ms - Duration.from_ms(checkpoint().at))
+    expect ask("check e1 ann red x 10")
+      == if has_crashed { "allow e1 budget=plan left=80 wait_ms=0\n" } else { first }
   })
 }
 

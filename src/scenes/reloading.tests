@@ -5,7 +5,7 @@ import ../main {
   advised_wait, ask, ask_timed, connect_callers, exports, one_kept, reload, saving, searches,
   two_rules, with_server,
 }
-import ../rule_files { TestRule, file_of, per_user, plan }
+import ../rule_files { TestRule, file_of, per_user, plan, scheduled }
 
 with scenarios
 
@@ -60,6 +60,23 @@ test "a budget refills while its limit keeps changing, and a restart agrees" {
     }
 
     expect ask("check h2 ann t x 0") == "allow h2 budget=u left=10 wait_ms=0\n"
+  })
+}
+
+test "rules that swap places keep their budgets, and a tie then goes the other way" {
+  p = scheduled("p", "user", 5, "month")
+  q = scheduled("q", "team", 5, "month")
+  with_server(file_of([p, q]), saving, () => {
+    first = "allow c1 budget=p left=4 wait_ms=0\n"
+    expect ask("check c1 ann red x 1") == first
+    expect reload(file_of([q, p])) == "reloaded: 2 kept, 0 added, 0 removed\n"
+    expect ask("check c2 ann red x 1") == "allow c2 budget=q left=3 wait_ms=0\n"
+    expect ask("check c3 ann red x 6") == "refuse c3 budget=q left=3 wait_ms=never\n"
+    expect ask("check c4 bob red x 1") == "allow c4 budget=q left=2 wait_ms=0\n"
+    kill()
+    start([])
+    expect ask("check c1 ann red x 1") == first
+    expect ask("check c5 ann blue x 0") == "allow c5 budget=p left=3 wait_ms=0\n"
   })
 }
 

@@ -1,7 +1,8 @@
 // What a start with `--data` finds, after a stop, a crash or damage.
 import tasks
 import server/scenarios {
-  checkpoint, kill, power_loss, read_file_bytes, remove_file, send_sigterm, start, wait, write_file,
+  checkpoint, close, kill, power_loss, read_file_bytes, remove_file, send_sigterm, start,
+  udp_listen_at, wait, write_file,
 }
 import ../main {
   advised_wait, ask, ask_timed, connect_callers, one_kept, reload, saving, try_to_start,
@@ -72,6 +73,36 @@ test "spending, verdicts and counts outlive a kill, a reload and a start with ot
       == "reloaded: 0 kept, 1 added, 1 removed\n"
     expect ask("check c2 ann red x 0") == "allow c2 budget=plan left=200 wait_ms=0\n"
     expect ask("stats s2 plan") == "counts s2 checked=1 over=0 over_but_allowed=0 untracked=0\n"
+  })
+}
+
+test "a server that can't listen leaves the saved rules as they were" {
+  with_server(file_of([plan(100)]), saving, () => {
+    expect ask("check a1 ann red x 80") == "allow a1 budget=plan left=20 wait_ms=0\n"
+    send_sigterm()
+    udp_listen_at("squatter", 8090)
+    write_file("rules.json", file_of([], retry_window: none))
+    expect try_to_start(saving).exit_code == 1
+    close("squatter")
+    write_file("rules.json", file_of([plan(100)]))
+    start([])
+    expect ask("check a2 ann red x 0") == "allow a2 budget=plan left=20 wait_ms=0\n"
+  })
+}
+
+test "a trial rule's counts and owners outlive a start that enforces it" {
+  enforced = TestRule { ..scheduled("try", "user", 5, "month"), max_owners: 1 }
+  with_server(file_of([TestRule { ..enforced, trial: true }]), saving, () => {
+    expect ask("check d1 ann t x 4") == "allow d1 budget=- left=- wait_ms=0\n"
+    expect ask("check d2 bob t x 4") == "allow d2 budget=- left=- wait_ms=0\n"
+    expect ask("check d3 ann t x 2") == "allow d3 budget=- left=- wait_ms=0\n"
+    if each(true, false) { send_sigterm() } else { kill() }
+    write_file("rules.json", file_of([enforced]))
+    start([])
+    expect ask("stats s1 try") == "counts s1 checked=3 over=1 over_but_allowed=1 untracked=1\n"
+    expect ask("check d4 ann t x 0") == "allow d4 budget=try left=1 wait_ms=0\n"
+    expect ask("check d5 bob t x 1") == "error d5 busy\n"
+    expect ask("check d6 bob t x 0") == "allow d6 budget=try left=5 wait_ms=0\n"
   })
 }
 
