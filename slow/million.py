@@ -10,7 +10,7 @@ import sys
 import time
 
 sys.path.insert(0, os.path.join(os.path.dirname(__file__), "..", "test"))
-from helpers import DEFAULT_CAPACITY, ask, ask_all, connect, folder_size, server, steady
+from helpers import DEFAULT_CAPACITY, ask, ask_in_batches, connect, folder_size, server, steady
 
 LENGTH = int(sys.argv[1]) if len(sys.argv) > 1 else 20
 NUMBERS = random.Random(1).sample(range(10**9), DEFAULT_CAPACITY)
@@ -29,9 +29,8 @@ def timed(label, action):
 
 
 def fill(client):
-    for start in range(0, DEFAULT_CAPACITY, 50):
-        replies = ask_all(client, [check(i) for i in range(start, start + 50)])
-        assert all(" left=1 " in reply for reply in replies)
+    requests = (check(i) for i in range(DEFAULT_CAPACITY))
+    assert all(" left=1 " in reply for reply in ask_in_batches(client, requests))
 
 
 def config(limit):

@@ -1,5 +1,6 @@
 """Starts the built server, and talks to it."""
 import contextlib
+import itertools
 import json
 import os
 import signal
@@ -70,6 +71,13 @@ def ask_all(client, requests):
 
 def ask(client, request):
     return ask_all(client, [request])[0]
+
+
+def ask_in_batches(client, requests):
+    """Sends any number of requests, 50 at a time, and yields their replies."""
+    unsent = iter(requests)
+    while batch := list(itertools.islice(unsent, 50)):
+        yield from ask_all(client, batch)
 
 
 def steady(name, per, limit, refills_in="366d"):

@@ -3,13 +3,12 @@
 import signal
 import time
 
-from helpers import ask, ask_all, connect, monthly, server, write_rules
+from helpers import ask, ask_in_batches, connect, monthly, server, write_rules
 
 
 def spend_one_each(client, users):
-    for start in range(0, users, 50):
-        batch = [f"check r{i} u{i * 7_777_777 % 10**9} t x 1" for i in range(start, start + 50)]
-        assert all(reply.startswith("allow") for reply in ask_all(client, batch))
+    requests = (f"check r{i} u{i * 7_777_777 % 10**9} t x 1" for i in range(users))
+    assert all(reply.startswith("allow") for reply in ask_in_batches(client, requests))
 
 
 def a_retransmission_during_a_long_reload_is_free(data):

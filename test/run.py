@@ -4,7 +4,7 @@ import random
 import time
 from concurrent.futures import ThreadPoolExecutor
 
-from helpers import DEFAULT_CAPACITY, ask, ask_all, connect, server, steady
+from helpers import DEFAULT_CAPACITY, ask, ask_all, ask_in_batches, connect, server, steady
 
 
 def twenty_servers_that_send_everything_twice_share_one_budget():
@@ -56,14 +56,12 @@ def full_tables_forget_nothing():
     with server(retry_window="1h", rules=[steady("user", "user", 2)]), connect() as client:
         # A runaway caller fills the refusals, which leaves every place for an allowed verdict free.
         refusal = "budget=user left=2 wait_ms=never"
-        for start in range(0, DEFAULT_CAPACITY, 50):
-            batch = [f"check b{i} bot red search 3" for i in range(start, start + 50)]
-            assert all(reply.endswith(refusal) for reply in ask_all(client, batch))
+        requests = (f"check b{i} bot red search 3" for i in range(DEFAULT_CAPACITY))
+        assert all(reply.endswith(refusal) for reply in ask_in_batches(client, requests))
         assert ask(client, "check extra bot red search 3") == "error extra busy"
 
-        for start in range(0, DEFAULT_CAPACITY, 50):
-            batch = [f"check r{i} u{i} red search 1" for i in range(start, start + 50)]
-            assert all(reply.startswith("allow") for reply in ask_all(client, batch))
+        requests = (f"check r{i} u{i} red search 1" for i in range(DEFAULT_CAPACITY))
+        assert all(reply.startswith("allow") for reply in ask_in_batches(client, requests))
         assert ask(client, "check extra u0 red search 1") == "error extra busy"
         assert ask(client, "check r0 u0 red search 1") == "allow r0 budget=user left=1 wait_ms=0"
         assert ask(client, "check b0 bot red search 3") == f"refuse b0 {refusal}"
