@@ -3,6 +3,7 @@
 import bytes
 import random
 import ./config
+import ./rule_files { TestRule, file_of }
 import ./service { Record, Service, decode_chunk }
 
 type Small = Int where 0 <= it <= 5
@@ -31,7 +32,7 @@ type Step =
   | pass(ms: Small)
   | pass_to_end_of_minute
   | take_snapshot
-  | restart  // The model carries on, but for the pauses since the last snapshot.
+  | restart
   | pause_for_reload(ms: Small)
   | skip(ms: Small)  // The clock jumps, but no time passes.
   | replace_rule(index: Small, rule: ModelRule)
@@ -65,6 +66,10 @@ type Model {
   show_limits: Bool = false,
   charges: List<Charge> = [],
   sent: List<Sent> = [],  // The requests that got a verdict of their own.
+}
+
+fn Model.new(rules: [ModelRule], max_remembered: FewVerdicts?) -> Model {
+  Model { rules: copy rules, max_remembered, tallies: List.filled(rules.size, Tally {}) }
 }
 
 fn Sent.is_in_window(self, now: Int) -> Bool { now - @at <= @window_ms + @paused_ms }
@@ -155,6 +160,31 @@ fn Model.change(edit self, step: Step, now: Int) {
   @replace_rule(index % count, rule, now)
 }
 
+// A reload's pause is added to each window that's open when it begins.
+fn Model.pause(edit self, ms: Int, now: Int) {
+  for edit sent in @sent {
+    if sent.is_in_window(now) { sent.paused_ms += ms }
+  }
+}
+
+// A snapshot saves what pauses have added so far.
+fn Model.take_snapshot(edit self) {
+  for edit sent in @sent { sent.saved_pause_ms = sent.paused_ms }
+}
+
+// A crash takes back the pauses since the last snapshot, and changes nothing else.
+fn Model.restart(edit self) {
+  for edit sent in @sent { sent.paused_ms = sent.saved_pause_ms }
+}
+
+// A jump of the clock ends no window and refills no steady budget. Resets still fall by the date.
+fn Model.skip(edit self, ms: Int) {
+  for edit sent in @sent { sent.at += ms }
+  for edit charge in @charges {
+    if @rules[charge.rule].period is not none { charge.at += ms }
+  }
+}
+
 // Tries each millisecond in which a steady budget could be refilling, and then the next minute.
 fn Model.wait(self, index: Int, ask: Ask, now: Int) -> Int? {
   for wait in 0..=20 {
@@ -237,116 +267,124 @@ fn Model.decide(edit self, id: Int, ask: Ask, now: Int) -> Text? {
   "refuse {id} budget=r{slowest} left={@left(slowest, ask, now)} wait_ms={wait}{limits}\n"
 }
 
-fn Model.rules_file(self) -> Text {
-  entries = List.filled_by(@rules.size, i => {
-    rule = @rules[i]
-    var fields: List<Text> = [
-      "\"name\": \"r{i}\", \"per\": \"{rule.per.name}\"",
-      "\"limit\": {rule.limit}, \"trial\": {rule.trial}",
-      rule.period.map(ms => "\"refills_in\": \"{ms}ms\"") else `"resets_every": "minute"`,
-    ]
-    if rule.only_action is some(action) { fields.push("\"actions\": [\"{action}\"]") }
-    if rule.max_owners is some(most) { fields.push("\"max_owners\": {most}") }
-    "\{{fields.join(", ")}}"
-  })
-
-  limit = @max_remembered.map(most => "\"max_remembered\": {most}, ") else ""
-  show = if @show_limits { `"show_limits": true, ` } else { "" }
-  "\{{limit}{show}\"retry_window\": \"{@window_ms}ms\", \"rules\": [{entries.join(", ")}]}"
+// The reply to `stats s` for the rule at `index`.
+fn Model.counts_reply(self, index: Int) -> Text {
+  Tally { checked, over, over_but_allowed, untracked } = @tallies[index]
+  "counts s checked={checked} over={over} over_but_allowed={over_but_allowed} "
+    + "untracked={untracked}\n"
 }
 
-// What a server would have saved.
-type Log { chunks: List<List<u8>> }
+fn Model.rules_file(self) -> Text {
+  rules = List.filled_by(@rules.size, i => {
+    rule = @rules[i]
+    TestRule {
+      name: "r{i}",
+      per: rule.per.name,
+      limit: rule.limit,
+      refills_in: rule.period.map(ms => "{ms}ms"),
+      resets_every: if rule.period is none { "minute" } else { none },
+      actions: rule.only_action.map(action => ["{action}"]),
+      trial: rule.trial,
+      max_owners: rule.max_owners,
+    }
+  })
 
-fn Log.of(service: Service, now: Int) -> Log { Log { chunks: service.snapshot(now) } }
+  file_of(rules, "{@window_ms}ms", @max_remembered, @show_limits)
+}
 
-fn Log.add(edit self, record: Record) { @chunks.push(bytes.encode(record)) }
+// The real service, and the log that a server would have saved for it.
+type Server { service: Service, log: List<List<u8>> }
 
-fn Log.replay(self) -> Service {
-  var service = Service.new(config.parse(`{"rules": []}`))
-  for chunk in @chunks {
-    for record in decode_chunk(chunk) else panic("unreadable") { expect service.replay(record) }
+fn Server.new(file: Str, now: Int) -> Server {
+  service = Service.new(config.parse(file))
+  Server { log: service.snapshot(now), service }
+}
+
+fn Server.save(edit self, record: Record) { @log.push(bytes.encode(record)) }
+
+fn Server.answer(edit self, datagram: Str, now: Int) -> Text? {
+  recorded = @service.answer_and_record(datagram, now)
+  if recorded.record is some(record) { @save(record) }
+  recorded.reply
+}
+
+fn Server.reload(edit self, file: Str, now: Int) {
+  changed = config.parse(file)
+  _ = @service.reload(changed, now)
+  @save(:reloaded(changed, now))
+}
+
+fn Server.pause(edit self, from: Int, to: Int) {
+  @service.lengthen_windows(from, to)
+  @service.sweep(to)
+}
+
+fn Server.skip(edit self, from: Int, to: Int) {
+  @service.skip(from, to)
+  @save(:skipped(from, to))
+}
+
+fn Server.take_snapshot(edit self, now: Int) { @log = @service.snapshot(now) }
+
+fn Server.restart(edit self) {
+  @service = Service.new(config.parse(file_of([])))
+  for chunk in @log {
+    for record in decode_chunk(chunk) else panic("unreadable") { expect @service.replay(record) }
   }
+}
 
-  service
+// The model and the server, which take each step together.
+type Comparison { model: Model, server: Server, now: Int, asked: List<(Int, Ask)> = [] }
+
+fn Comparison.ask(edit self, id: Int, ask: Ask) {
+  @asked.push((id, ask))
+  datagram = "check {id} {ask.user} {ask.team} {ask.action} {ask.cost}"
+  expect @server.answer(datagram, @now) == @model.reply(id, ask, @now)
+}
+
+fn Comparison.earlier(self, steps_back: Int) -> (Int, Ask)? {
+  @asked.get(@asked.size - 1 - steps_back)
+}
+
+fn Comparison.take_step(edit self, step: Step, new_id: Int) {
+  match step {
+    :ask(ask) => @ask(new_id, ask)
+    :send_again(steps_back) => if @earlier(steps_back) is some((id, ask)) { @ask(id, ask) }
+    :reuse_id(steps_back, ask) => if @earlier(steps_back) is some((id, _)) { @ask(id, ask) }
+    :pass(ms) => @now += ms
+    :pass_to_end_of_minute => @now += (59_996 - @now).floor_mod(60_000)
+    :take_snapshot => {
+      @model.take_snapshot()
+      @server.take_snapshot(@now)
+    }
+    :restart => {
+      @model.restart()
+      @server.restart()
+    }
+    :pause_for_reload(ms) => {
+      @model.pause(ms, @now)
+      @server.pause(@now, @now + ms)
+      @now += ms
+    }
+    :skip(ms) => {
+      @model.skip(ms)
+      @server.skip(@now, @now + ms)
+      @now += ms
+    }
+    else => {
+      @model.change(step, @now)
+      @server.reload(@model.rules_file(), @now)
+    }
+  }
 }
 
 fn compare_with_model(rules: [ModelRule], max_remembered: FewVerdicts?, steps: [Step]) {
-  var model = Model {
-    rules: copy rules,
-    max_remembered,
-    tallies: List.filled(rules.size, Tally {}),
-  }
-
-  var service = Service.new(config.parse(model.rules_file()))
-  var asked = List<(Int, Ask)>(), now = 1_799_000_000_000
-  var log = Log.of(service, now)
-  for new_id, step in steps {
-    (id, ask) = match step {
-      :ask(new) => (new_id, new)
-      :send_again(steps_back) => asked.get(asked.size - 1 - steps_back) else continue
-      :reuse_id(steps_back, new) => {
-        (old_id, _) = asked.get(asked.size - 1 - steps_back) else continue
-        (old_id, new)
-      }
-      :pass(ms) => {
-        now += ms
-        continue
-      }
-      :pass_to_end_of_minute => {
-        now += (59_996 - now).floor_mod(60_000)
-        continue
-      }
-      :take_snapshot => {
-        log = Log.of(service, now)
-        for edit sent in model.sent { sent.saved_pause_ms = sent.paused_ms }
-        continue
-      }
-      :restart => {
-        service = log.replay()
-        for edit sent in model.sent { sent.paused_ms = sent.saved_pause_ms }
-        continue
-      }
-      :skip(ms) => {
-        for edit sent in model.sent { sent.at += ms }
-        for edit charge in model.charges {
-          if model.rules[charge.rule].period is not none { charge.at += ms }
-        }
-
-        service.skip(now, now + ms)
-        log.add(:skipped(now, now + ms))
-        now += ms
-        continue
-      }
-      :pause_for_reload(ms) => {
-        for edit sent in model.sent {
-          if sent.is_in_window(now) { sent.paused_ms += ms }
-        }
-
-        service.lengthen_windows(now, now + ms)
-        now += ms
-        service.sweep(now)
-        continue
-      }
-      else => {
-        model.change(step, now)
-        changed = config.parse(model.rules_file())
-        _ = service.reload(changed, now)
-        log.add(:reloaded(changed, now))
-        continue
-      }
-    }
-
-    asked.push((id, ask))
-    datagram = "check {id} {ask.user} {ask.team} {ask.action} {ask.cost}"
-    recorded = service.answer_and_record(datagram, now)
-    expect recorded.reply == model.reply(id, ask, now)
-    if recorded.record is some(record) { log.add(record) }
-  }
-
-  for i, tally in model.tallies {
-    counts = "checked={tally.checked} over={tally.over} over_but_allowed={tally.over_but_allowed}"
-    expect service.answer("stats s r{i}", now) == "counts s {counts} untracked={tally.untracked}\n"
+  model = Model.new(rules, max_remembered)
+  now = 1_799_000_000_000
+  var both = Comparison { server: Server.new(model.rules_file(), now), model, now }
+  for new_id, step in steps { both.take_step(step, new_id) }
+  for i in 0..rules.size {
+    expect both.server.answer("stats s r{i}", both.now) == both.model.counts_reply(i)
   }
 }
 
