@@ -1,20 +1,16 @@
-// Compares the service's replies with a slow model, which is written from the spec and calls none
-// of the code. The model has no meters: it keeps every charge, and works each answer out from them.
-import bytes
-import random
-import ./config
+// A slow model of the server, which is written from the spec and calls none of the code. It has no
+// meters: it keeps every charge, and works each answer out from them. comparison.tests uses it.
 import ./rule_files { TestRule, file_of }
-import ./service { Record, Service, decode_chunk }
 
-type Small = Int where 0 <= it <= 5
-type Pick = Int where 0 <= it <= 1
-type Owner = Int where 0 <= it <= 2
-type Who = user | team | global
-type FewOwners = Int where 1 <= it <= 2
-type FewVerdicts = Int where 1 <= it <= 8
-type ShortPeriod = Int where 1 <= it <= 20
+pub type Small = Int where 0 <= it <= 5
+pub type Pick = Int where 0 <= it <= 1
+pub type Owner = Int where 0 <= it <= 2
+pub type Who = user | team | global
+pub type FewOwners = Int where 1 <= it <= 2
+pub type FewVerdicts = Int where 1 <= it <= 8
+pub type ShortPeriod = Int where 1 <= it <= 20
 
-data ModelRule {
+pub data ModelRule {
   per: Who,
   limit: Small,
   period: ShortPeriod?,  // With none, it resets on the minute.
@@ -23,9 +19,9 @@ data ModelRule {
   max_owners: FewOwners? = none,
 }
 
-data Ask { user: Owner, team: Owner, action: Pick, cost: Small }
+pub data Ask { user: Owner, team: Owner, action: Pick, cost: Small }
 
-type Step =
+pub type Step =
   | ask(Ask)
   | send_again(steps_back: Small)
   | reuse_id(steps_back: Small, ask: Ask)
@@ -58,7 +54,7 @@ data Sent {
 
 data Tally { checked: Int = 0, over: Int = 0, over_but_allowed: Int = 0, untracked: Int = 0 }
 
-type Model {
+pub type Model {
   rules: List<ModelRule>,
   max_remembered: FewVerdicts?,
   tallies: List<Tally>,
@@ -68,7 +64,7 @@ type Model {
   sent: List<Sent> = [],  // The requests that got a verdict of their own.
 }
 
-fn Model.new(rules: [ModelRule], max_remembered: FewVerdicts?) -> Model {
+pub fn Model.new(rules: [ModelRule], max_remembered: FewVerdicts?) -> Model {
   Model { rules: copy rules, max_remembered, tallies: List.filled(rules.size, Tally {}) }
 }
 
@@ -138,7 +134,7 @@ fn Model.replace_rule(edit self, index: Int, rule: ModelRule, now: Int) {
 }
 
 // Takes a step that changes the file of rules.
-fn Model.change(edit self, step: Step, now: Int) {
+pub fn Model.change(edit self, step: Step, now: Int) {
   count = @rules.size
   (index, rule) = match step {
     :replace_rule(i, new) => (i, new)
@@ -161,24 +157,24 @@ fn Model.change(edit self, step: Step, now: Int) {
 }
 
 // A reload's pause is added to each window that's open when it begins.
-fn Model.pause(edit self, ms: Int, now: Int) {
+pub fn Model.pause(edit self, ms: Int, now: Int) {
   for edit sent in @sent {
     if sent.is_in_window(now) { sent.paused_ms += ms }
   }
 }
 
 // A snapshot saves what pauses have added so far.
-fn Model.take_snapshot(edit self) {
+pub fn Model.take_snapshot(edit self) {
   for edit sent in @sent { sent.saved_pause_ms = sent.paused_ms }
 }
 
 // A crash takes back the pauses since the last snapshot, and changes nothing else.
-fn Model.restart(edit self) {
+pub fn Model.restart(edit self) {
   for edit sent in @sent { sent.paused_ms = sent.saved_pause_ms }
 }
 
 // A jump of the clock ends no window and refills no steady budget. Resets still fall by the date.
-fn Model.skip(edit self, ms: Int) {
+pub fn Model.skip(edit self, ms: Int) {
   for edit sent in @sent { sent.at += ms }
   for edit charge in @charges {
     if @rules[charge.rule].period is not none { charge.at += ms }
@@ -220,7 +216,7 @@ fn Model.fits(self, ask: Ask, now: Int) -> Bool {
   true
 }
 
-fn Model.reply(edit self, id: Int, ask: Ask, now: Int) -> Text {
+pub fn Model.reply(edit self, id: Int, ask: Ask, now: Int) -> Text {
   in_window = @sent.filter(each => each.is_in_window(now))
   if in_window.first_where(each => each.id == id) is some(original) {
     return if original.ask == ask { original.reply } else { "error {id} id_in_use\n" }
@@ -268,13 +264,13 @@ fn Model.decide(edit self, id: Int, ask: Ask, now: Int) -> Text? {
 }
 
 // The reply to `stats s` for the rule at `index`.
-fn Model.counts_reply(self, index: Int) -> Text {
+pub fn Model.counts_reply(self, index: Int) -> Text {
   Tally { checked, over, over_but_allowed, untracked } = @tallies[index]
   "counts s checked={checked} over={over} over_but_allowed={over_but_allowed} "
     + "untracked={untracked}\n"
 }
 
-fn Model.rules_file(self) -> Text {
+pub fn Model.rules_file(self) -> Text {
   rules = List.filled_by(@rules.size, i => {
     rule = @rules[i]
     TestRule {
@@ -290,209 +286,4 @@ fn Model.rules_file(self) -> Text {
   })
 
   file_of(rules, "{@window_ms}ms", @max_remembered, @show_limits)
-}
-
-// The real service, and the log that a server would have saved for it.
-type Server { service: Service, log: List<List<u8>> }
-
-fn Server.new(file: Str, now: Int) -> Server {
-  service = Service.new(config.parse(file))
-  Server { log: service.snapshot(now), service }
-}
-
-fn Server.save(edit self, record: Record) { @log.push(bytes.encode(record)) }
-
-fn Server.answer(edit self, datagram: Str, now: Int) -> Text? {
-  recorded = @service.answer_and_record(datagram, now)
-  if recorded.record is some(record) { @save(record) }
-  recorded.reply
-}
-
-fn Server.reload(edit self, file: Str, now: Int) {
-  changed = config.parse(file)
-  _ = @service.reload(changed, now)
-  @save(:reloaded(changed, now))
-}
-
-fn Server.pause(edit self, from: Int, to: Int) {
-  @service.lengthen_windows(from, to)
-  @service.sweep(to)
-}
-
-fn Server.skip(edit self, from: Int, to: Int) {
-  @service.skip(from, to)
-  @save(:skipped(from, to))
-}
-
-fn Server.take_snapshot(edit self, now: Int) { @log = @service.snapshot(now) }
-
-fn Server.restart(edit self) {
-  @service = Service.new(config.parse(file_of([])))
-  for chunk in @log {
-    for record in decode_chunk(chunk) else panic("unreadable") { expect @service.replay(record) }
-  }
-}
-
-// The model and the server, which take each step together.
-type Comparison { model: Model, server: Server, now: Int, asked: List<(Int, Ask)> = [] }
-
-fn Comparison.ask(edit self, id: Int, ask: Ask) {
-  @asked.push((id, ask))
-  datagram = "check {id} {ask.user} {ask.team} {ask.action} {ask.cost}"
-  expect @server.answer(datagram, @now) == @model.reply(id, ask, @now)
-}
-
-fn Comparison.earlier(self, steps_back: Int) -> (Int, Ask)? {
-  @asked.get(@asked.size - 1 - steps_back)
-}
-
-fn Comparison.take_step(edit self, step: Step, new_id: Int) {
-  match step {
-    :ask(ask) => @ask(new_id, ask)
-    :send_again(steps_back) => if @earlier(steps_back) is some((id, ask)) { @ask(id, ask) }
-    :reuse_id(steps_back, ask) => if @earlier(steps_back) is some((id, _)) { @ask(id, ask) }
-    :pass(ms) => @now += ms
-    :pass_to_end_of_minute => @now += (59_996 - @now).floor_mod(60_000)
-    :take_snapshot => {
-      @model.take_snapshot()
-      @server.take_snapshot(@now)
-    }
-    :restart => {
-      @model.restart()
-      @server.restart()
-    }
-    :pause_for_reload(ms) => {
-      @model.pause(ms, @now)
-      @server.pause(@now, @now + ms)
-      @now += ms
-    }
-    :skip(ms) => {
-      @model.skip(ms)
-      @server.skip(@now, @now + ms)
-      @now += ms
-    }
-    else => {
-      @model.change(step, @now)
-      @server.reload(@model.rules_file(), @now)
-    }
-  }
-}
-
-fn compare_with_model(rules: [ModelRule], max_remembered: FewVerdicts?, steps: [Step]) {
-  model = Model.new(rules, max_remembered)
-  now = 1_799_000_000_000
-  var both = Comparison { server: Server.new(model.rules_file(), now), model, now }
-  for new_id, step in steps { both.take_step(step, new_id) }
-  for i in 0..rules.size {
-    expect both.server.answer("stats s r{i}", both.now) == both.model.counts_reply(i)
-  }
-}
-
-test "every reply is the model's" (
-  rules: [ModelRule; 3],
-  max_remembered: FewVerdicts?,
-  steps: List<Step>,
-) {
-  compare_with_model(rules, max_remembered, steps)
-}
-
-fn random_ask(edit rng: random.Rng, owners: Int) -> Ask {
-  Ask { user: rng.below(owners), team: rng.below(owners), action: rng.below(2), cost: rng.below(4) }
-}
-
-fn long_run(seed: u32, owners: Int) -> List<Step> {
-  var rng = random.new(seed), steps = List<Step>()
-  for _ in 0..105 {
-    steps.push(match rng.below(21) {
-      0 => :pass_to_end_of_minute
-      1..=3 => :send_again(rng.below(6))
-      4..=8 => :pass(rng.below(6))
-      9 => :reuse_id(rng.below(6), random_ask(edit rng, owners))
-      else => :ask(random_ask(edit rng, owners))
-    })
-  }
-
-  steps
-}
-
-fn mixed_rules(periods: [ShortPeriod; 2]) -> List<ModelRule> {
-  [
-    ModelRule { per: :user, limit: 3, period: periods[0], only_action: none, trial: false },
-    ModelRule { per: :team, limit: 5, period: none, only_action: 0, trial: false },
-    ModelRule { per: :global, limit: 5, period: periods[1], only_action: none, trial: false },
-    ModelRule { per: :team, limit: 2, period: 7, only_action: none, trial: true },
-  ]
-}
-
-test "every reply is the model's in a long run" (seed: u32, periods: [ShortPeriod; 2]) {
-  compare_with_model(mixed_rules(periods), none, long_run(seed, owners: 2))
-}
-
-test "every reply is the model's while the tables fill and empty" (
-  seed: u32,
-  periods: [ShortPeriod; 2],
-  max_owners: [FewOwners; 4],
-  max_remembered: FewVerdicts,
-) {
-  var rules = mixed_rules(periods)
-  for i in 0..4 { rules[i].max_owners = max_owners[i] }
-  compare_with_model(rules, max_remembered, long_run(seed, owners: 3))
-}
-
-fn random_change(edit rng: random.Rng) -> Step {
-  index = rng.below(4)
-  match rng.below(9) {
-    0 => :replace_rule(index, mixed_rules([5, 15])[rng.below(4)])
-    1..=3 => :set_limit(index, rng.below(6))
-    4 => :set_period(index, ShortPeriod.of(rng.below(30)))
-    5..=6 => :set_max_owners(index, FewOwners.of(rng.below(3)))
-    else => :set_window(1 + rng.below(20), FewVerdicts.of(rng.below(12)))
-  }
-}
-
-test "every reply is the model's while the rules change" (seed: u32, periods: [ShortPeriod; 2]) {
-  var rng = random.new(seed), steps = long_run(seed, owners: 3)
-  for _ in 0..25 { steps.insert(rng.below(steps.size), random_change(edit rng)) }
-  compare_with_model(mixed_rules(periods), none, steps)
-}
-
-test "every reply is the model's through restarts" (seed: u32, periods: [ShortPeriod; 2]) {
-  var rng = random.new(seed), steps = long_run(seed, owners: 3)
-  for _ in 0..10 {
-    for step in [random_change(edit rng), :take_snapshot, :restart] {
-      steps.insert(rng.below(steps.size), step)
-    }
-  }
-
-  compare_with_model(mixed_rules(periods), none, steps)
-}
-
-test "every reply is the model's while show_limits changes, through restarts" (
-  seed: u32,
-  periods: [ShortPeriod; 2],
-) {
-  var rng = random.new(seed), steps = long_run(seed, owners: 3)
-  for i in 0..10 {
-    for step in [random_change(edit rng), :set_show_limits(i % 3 > 0), :take_snapshot, :restart] {
-      steps.insert(rng.below(steps.size), step)
-    }
-  }
-
-  compare_with_model(mixed_rules(periods), none, steps)
-}
-
-test "every reply is the model's while reloads pause it and the date jumps, through restarts" (
-  seed: u32,
-  periods: [ShortPeriod; 2],
-) {
-  var rng = random.new(seed), steps = long_run(seed, owners: 3)
-  for _ in 0..10 {
-    pause = Step.pause_for_reload(rng.below(6))
-    skip = Step.skip(rng.below(6))
-    for step in [random_change(edit rng), pause, pause, skip, :take_snapshot, :restart] {
-      steps.insert(rng.below(steps.size), step)
-    }
-  }
-
-  compare_with_model(mixed_rules(periods), none, steps)
 }
