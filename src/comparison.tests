@@ -5,13 +5,14 @@ import ./config
 import ./model { Ask, FewOwners, FewVerdicts, Model, ModelRule, ShortPeriod, Step }
 import ./rule_files { file_of }
 import ./service { Record, Service, decode_chunk }
+import ./units { SaveTime }
 
 // The real service, and the log that a server would have saved for it.
 type Server { service: Service, log: List<List<u8>> }
 
 fn Server.new(file: Str, now: Int) -> Server {
   service = Service.new(config.parse(file))
-  Server { log: service.snapshot(now), service }
+  Server { log: service.snapshot(SaveTime { at: now }), service }
 }
 
 fn Server.save(edit self, record: Record) { @log.push(bytes.encode(record)) }
@@ -38,7 +39,7 @@ fn Server.skip(edit self, from: Int, to: Int) {
   @save(:skipped(from, to))
 }
 
-fn Server.take_snapshot(edit self, now: Int) { @log = @service.snapshot(now) }
+fn Server.take_snapshot(edit self, now: Int) { @log = @service.snapshot(SaveTime { at: now }) }
 
 fn Server.restart(edit self) {
   @service = Service.new(config.parse(file_of([])))

@@ -16,8 +16,9 @@ import ./config { Config }
 import ./limiter { Changes }
 import ./protocol
 import ./service { Record, Recorded, Service, State }
-import ./storage { SaveTime }
-import ./units { Instant }
+import ./steady_clock { SteadyClock }
+import ./storage
+import ./units { Instant, SaveTime }
 
 // The claims on these two cover every datagram that's sent.
 claim never uses Udp.reply except [serve, serve_and_save]
@@ -37,27 +38,6 @@ data Options is cli.Cli {
 const max_batch = 1024
 
 data SocketFailed {}
-
-// Tells the time as the date at startup plus the time that has passed since. If it followed the
-// machine's date, setting that would refill budgets early, or make an advised wait too short.
-type SteadyClock { start_date: Moment, start: MonotonicTime }
-
-fn SteadyClock.new(not_before: Instant? = none) -> SteadyClock {
-  var start_date = Clock.now()
-  if not_before is some(ms) { start_date = max(start_date, Moment.from_ms(ms)) }
-  SteadyClock { start_date, start: Clock.monotonic() }
-}
-
-fn SteadyClock.now(self) -> Instant {
-  date = @start_date + (Clock.monotonic() - @start)
-  Instant.of(date.ms()) else panic("the machine's date isn't between 1970 and 9999")
-}
-
-// How far the machine's date has been put ahead of this clock.
-fn SteadyClock.date_ahead_ms(self) -> Size {
-  ahead = (Clock.now() - @start_date) - (Clock.monotonic() - @start)
-  max(ahead.ms(), 0)
-}
 
 // Answers one datagram at a time, until it's canceled.
 fn serve(socket: net.Socket, clock: SteadyClock) fails SocketFailed {
@@ -101,11 +81,11 @@ data Reply { text: Text, to: net.Peer }
 // replies. Even a reply that changes nothing waits, since it may show a change that isn't saved.
 fn serve_and_save(socket: net.Socket, clock: SteadyClock) fails SocketFailed | storage.Failure {
   // Each batch is answered by a new reading of the clock, which is taken after it came.
-  claim before answer_batch(answered, now, _) {
+  claim before answer_batch(answered, time) {
     last receive_batch returned some(received)
       and answered == received
-      and last SteadyClock.now returned time
-      and now == time
+      and last SteadyClock.now returned now
+      and time.at == now
       and answer_batch.calls.size + 1 == receive_batch.calls.size
       and SteadyClock.now.calls.size == receive_batch.calls.size
   }
@@ -121,7 +101,7 @@ fn serve_and_save(socket: net.Socket, clock: SteadyClock) fails SocketFailed | s
 
   while receive_batch(socket) is some(batch) {
     replies = storage.in_turn(() => {
-      answers = answer_batch(batch, clock.now(), clock.date_ahead_ms())
+      answers = answer_batch(batch, clock.save_time())
       storage.sync()
       answers
     }) else break
@@ -151,8 +131,7 @@ fn receive_batch(socket: net.Socket) -> List<Received>? {
   batch
 }
 
-fn answer_batch(batch: [Received], now: Instant, date_ahead_ms: Size) -> List<Reply>
-    fails storage.Failure {
+fn answer_batch(batch: [Received], time: SaveTime) -> List<Reply> fails storage.Failure {
   // No record is left out of the write.
   claim if succeeds { storage.add returned _ }
   claim before storage.add(added, _) {
@@ -176,12 +155,12 @@ fn answer_batch(batch: [Received], now: Instant, date_ahead_ms: Size) -> List<Re
 
   var replies = List<Reply>(), records = List<Record>()
   for received in batch {
-    Recorded { reply, record } = State.answer_and_record(received.datagram, now)
+    Recorded { reply, record } = State.answer_and_record(received.datagram, time.at)
     if record is some(change) { records.push(change) }
     if reply is some(text) { replies.push(Reply { text, to: received.sender }) }
   }
 
-  storage.add(records, date_ahead_ms)
+  storage.add(records, time)
   replies
 }
 
@@ -196,7 +175,7 @@ fn reload_and_save(rules: Config, clock: SteadyClock) -> Changes fails storage.F
 
   now = clock.now()
   changes = State.reload(rules, now)
-  storage.add([:reloaded(rules, now)], clock.date_ahead_ms())
+  storage.add([:reloaded(rules, now)], clock.save_time())
   storage.sync()
   changes
 }
@@ -208,7 +187,7 @@ fn skip_date_jump(last_save: SaveTime, clock: SteadyClock) fails storage.Failure
   to = min(from + last_save.date_ahead_ms, clock.now())
   if to <= from { return }
   State.skip(from, to)
-  storage.add([:skipped(from, to)], clock.date_ahead_ms())
+  storage.add([:skipped(from, to)], clock.save_time())
 }
 
 // Says why on standard error if it can't. Datagrams are answered while it waits for the disk.
@@ -313,7 +292,7 @@ fn run_saved(options: Options, rules: Config, folder: Path) {
       () => {
         // A snapshot from before the first turn would take the date's jump for time down.
         _ = first_turn.wait()
-        storage.run_writer(() => SaveTime { at: clock.now(), date_ahead_ms: clock.date_ahead_ms() })
+        storage.run_writer(clock)
       },
     )
   }

@@ -5,6 +5,7 @@ import bytes { Bytes }
 import ./budget { Meter }
 import ./ledger { Counts }
 import ./recent { Answered }
+import ./units { SaveTime }
 
 const chunk_size = 64 << 10
 
@@ -69,9 +70,9 @@ fn Service.new_request(self, datagram: [u8], now: Instant) -> (Name, Request)? {
 
 // Returns the records that rebuild this state, encoded in chunks that `decode_chunk` reads. They
 // can then be written while the server goes on answering.
-pub fn Service.snapshot(self, now: Instant) -> List<List<u8>> {
+pub fn Service.snapshot(self, time: SaveTime) -> List<List<u8>> {
   var chunks = List<List<u8>>(), chunk = List<u8>()
-  @each_record(now, record => {
+  @each_record(time.at, record => {
     if chunk.size >= chunk_size {
       chunks.push(copy chunk)
       chunk.clear()
@@ -80,8 +81,24 @@ pub fn Service.snapshot(self, now: Instant) -> List<List<u8>> {
     bytes.encode_to(record, edit chunk)
   })
 
+  end_save(edit chunk, time)
   chunks.push(chunk)
   chunks
+}
+
+// Encodes the records of one write to the log.
+pub fn encode_chunk(records: [Record], time: SaveTime) -> List<u8> {
+  var chunk = List<u8>()
+  for record in records { bytes.encode_to(record, edit chunk) }
+  end_save(edit chunk, time)
+  chunk
+}
+
+// The records have their own times by the server's clock, so this adds only the date's lead.
+fn end_save(edit chunk: List<u8>, time: SaveTime) {
+  if time.date_ahead_ms > 0 {
+    bytes.encode_to(Record.date_ahead(time.date_ahead_ms), edit chunk)
+  }
 }
 
 // Reads any number of encoded records.

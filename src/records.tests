@@ -2,7 +2,7 @@ import codec
 import ./rule_files { per_user }
 
 fn Service.records(self, now: Instant) -> List<Record> {
-  @snapshot(now).flat_map(chunk => decode_chunk(chunk) else panic("unreadable"))
+  @snapshot(SaveTime { at: now }).flat_map(chunk => decode_chunk(chunk) else panic("unreadable"))
 }
 
 test "only a new verdict has a record" {
@@ -72,5 +72,5 @@ test "a reload that an older build saved is replayed with the rounding that it h
 test "a large snapshot is split into chunks, and loses nothing" {
   var service = Service.new(config_of([hourly]))
   for i in 0..2000 { _ = service.ask("check r{i} user-{i} red search 1", 0) }
-  expect service.snapshot(0).size > 2 and service.records(0).size == 4002
+  expect service.snapshot(SaveTime { at: 0 }).size > 2 and service.records(0).size == 4002
 }

@@ -1,19 +1,15 @@
 // Keeps the state's records in the folder that `--data` names.
-import bytes
 import io
 import semaphore
 import tasks
 import server/wal
 import ./config { Config }
-import ./service { Record, Service, State, decode_chunk }
-import ./units { Instant }
+import ./service { Record, Service, State, decode_chunk, encode_chunk }
+import ./steady_clock { SteadyClock }
+import ./units { SaveTime }
 
 // The folder is unusable, damaged or in use, or saving failed. The server has to stop.
 pub data Failure { reason: LogLine }
-
-// The time of a save by the server's clock, and how far the machine's date had been put ahead of
-// that.
-pub data SaveTime { at: Instant, date_ahead_ms: Size = 0 }
 
 pub data Opened { log: wal.Writer, service: Service, last_save: SaveTime? }
 
@@ -92,18 +88,12 @@ pub fn mark_started(folder: Path) fails Failure {
 }
 
 // Syncs records, and now and then replaces them with a snapshot, until it's canceled.
-pub fn run_writer(now: concurrent fn() -> SaveTime) {
+pub fn run_writer(clock: SteadyClock) {
   wal.run_writer(
     checkpoint => {
       chunks = in_turn(() => {
         checkpoint.set_last_seq(wal.last_seq())
-        SaveTime { at, date_ahead_ms } = now()
-        var snapshot = State.snapshot(at)
-        if date_ahead_ms > 0 {
-          snapshot.push(bytes.encode(Record.date_ahead(date_ahead_ms)))
-        }
-
-        snapshot
+        State.snapshot(clock.save_time())
       }) else return false
 
       for chunk in take chunks {
@@ -119,15 +109,11 @@ pub fn run_writer(now: concurrent fn() -> SaveTime) {
 
 // Call this in the same turn as the change. A snapshot that was taken in between would already have
 // the change, and a restart would make it twice.
-pub fn add(records: [Record], date_ahead_ms: Size) fails Failure {
+pub fn add(records: [Record], time: SaveTime) fails Failure {
   claim if succeeds { records.is_empty() or wal.write returned _ }
 
   if records.is_empty() { return }
-  var chunk = List<u8>()
-  for record in records { bytes.encode_to(record, edit chunk) }
-  if date_ahead_ms > 0 {
-    bytes.encode_to(Record.date_ahead(date_ahead_ms), edit chunk)
-  }
+  chunk = encode_chunk(records, time)
 
   // The log refuses records for a moment after any sync has failed, even one of its own.
   _ = tasks.uncanceled(forever, () => {

@@ -9,6 +9,10 @@ pub type Units = Int where 0 <= it <= max_units
 // Milliseconds since the start of 1970 in UTC, up to the end of the year 9999.
 pub type Instant = Int where 0 <= it < 253_402_300_800_000
 
+// The time of a save by the server's clock, and how far the machine's date had been put ahead of
+// that.
+pub data SaveTime { at: Instant, date_ahead_ms: Size = 0 }
+
 // A length of time in milliseconds.
 pub type Period = Int where 1 <= it <= 366 * day_ms
 
