@@ -12,8 +12,10 @@ pub type Service { limiter: Limiter, recent: Recent, show_limits: Bool }
 
 data Decision { verdict: Verdict, limits: Limits }
 
-// How tasks share the one Service. They only switch at a wait, and these calls don't wait, so no
-// request, reload or snapshot can interleave with another.
+// How tasks share the one Service. They only switch at a wait, and these calls don't wait, so none
+// can interleave with another. Without `--data`, that's enough. With it, a task waits for the disk
+// after its change, so it also holds a turn (`storage.in_turn`), which keeps any other request,
+// reload or snapshot from getting between the change and its record.
 pub shared port State = Service {
   answer,
   answer_and_record,
