@@ -32,16 +32,6 @@ data Options is cli.Cli {
   data: cli.File?,      // the folder to keep spending in, so that it outlives a restart
 }
 
-// The clock starts at the machine's date. What that date had gained by the last save wasn't time
-// down.
-fn skip_date_jump(last_save: SaveTime, clock: SteadyClock) fails storage.Failure {
-  from = last_save.at
-  to = min(from + last_save.date_ahead_ms, clock.now())
-  if to <= from { return }
-  State.skip(from, to)
-  storage.add([:skipped(from, to)], clock.save_time())
-}
-
 // Returns at SIGTERM, and fails as soon as `answer` or `reload` does.
 fn run_until_stopped<E>(
   options: Options,
@@ -64,6 +54,7 @@ fn run_in_memory(options: Options, rules: Config) {
   }
 }
 
+// With `--data`, the server replays its folder, listens, catches up, and then serves.
 fn run_saved(options: Options, rules: Config, folder: Path) {
   var opened = storage.open(folder, rules)
 
@@ -73,31 +64,43 @@ fn run_saved(options: Options, rules: Config, folder: Path) {
   with wal.Wal = edit opened.log,
       State = take opened.service,
       storage.Turns = semaphore.Semaphore.new(1) {
-    first_turn = tasks.Notify.new()
-    tasks.cancel_when(
-      () => {
-        _ = storage.in_turn(() => {
-          first_turn.wake_all()
-          if opened.last_save is some(save) { skip_date_jump(save, clock) }
-          reloading.reload_and_save(rules, clock)
-        })
-
-        storage.compact()
-        storage.mark_started(folder)
-        run_until_stopped(
-          options,
-          () => answering.serve_and_save(socket, clock),
-          () => reloading.watch_and_save(options.rules, clock),
-        )
-        storage.compact()
-      },
-      () => {
-        // A snapshot from before the first turn would take the date's jump for time down.
-        _ = first_turn.wait()
-        storage.run_writer(clock)
-      },
+    storage.with_writer(
+      clock,
+      first_change: () => catch_up(opened.last_save, rules, clock),
+      rest: () => serve_between_snapshots(options, folder, socket, clock),
     )
   }
+}
+
+// Brings the saved state up to this start's date and rules. A snapshot from before this would take
+// a jump of the date for time down.
+fn catch_up(last_save: SaveTime?, rules: Config, clock: SteadyClock) fails storage.Failure {
+  if last_save is some(save) { skip_date_jump(save, clock) }
+  _ = reloading.reload_and_save(rules, clock)
+}
+
+// The clock starts at the machine's date. What that date had gained by the last save wasn't time
+// down.
+fn skip_date_jump(last_save: SaveTime, clock: SteadyClock) fails storage.Failure {
+  from = last_save.at
+  to = min(from + last_save.date_ahead_ms, clock.now())
+  if to <= from { return }
+  State.skip(from, to)
+  storage.add([:skipped(from, to)], clock.save_time())
+}
+
+// A start and a stop each replace the log with a snapshot.
+fn serve_between_snapshots(options: Options, folder: Path, socket: net.Socket, clock: SteadyClock)
+    fails SocketFailed | storage.Failure {
+  storage.compact()
+  storage.mark_started(folder)
+  run_until_stopped(
+    options,
+    () => answering.serve_and_save(socket, clock),
+    () => reloading.watch_and_save(options.rules, clock),
+  )
+
+  storage.compact()
 }
 
 // The exit code is 2 for a bad option or file of rules, and 1 for any other failure.

@@ -87,8 +87,29 @@ pub fn mark_started(folder: Path) fails Failure {
   }
 }
 
+// Makes `first_change` in a turn, and then runs `rest`. The log's writer works beside both, but
+// only starts once that turn has been taken, so every snapshot has the first change.
+pub fn with_writer<E>(clock: SteadyClock, first_change: fn() fails Failure, rest: fn() fails E)
+    fails Failure | E {
+  turn_taken = tasks.Notify.new()
+  tasks.cancel_when(
+    () => {
+      _ = in_turn(() => {
+        turn_taken.wake_all()
+        first_change()
+      })
+
+      rest()
+    },
+    () => {
+      _ = turn_taken.wait()
+      run_writer(clock)
+    },
+  )
+}
+
 // Syncs records, and now and then replaces them with a snapshot, until it's canceled.
-pub fn run_writer(clock: SteadyClock) {
+fn run_writer(clock: SteadyClock) {
   wal.run_writer(
     checkpoint => {
       chunks = in_turn(() => {
