@@ -183,11 +183,6 @@ pub spec fn Budget.is_carried_over(
   }
 }
 
-// Returns the meter with what's used at `now` rounded up to whole units.
-pub fn Budget.round_up(self, meter: Meter, now: Instant) -> Meter {
-  Meter { used: @used(meter, now) * @credit_per_unit(), since: now }
-}
-
 // Returns the meter once the clock has jumped from `from` to `to`, with no time passing.
 pub fn Budget.skip(self, meter: Meter, from: Instant, to: Instant) -> Meter {
   claim @has_skipped(result, meter, from, to)

@@ -3,8 +3,9 @@ import bytes
 import random
 import ./config
 import ./model { Ask, FewOwners, FewVerdicts, Model, ModelRule, ShortPeriod, Step }
+import ./replay { Replay }
 import ./rule_files { file_of }
-import ./service { Record, Service, decode_chunk }
+import ./service { Record, Service }
 import ./units { SaveTime }
 
 // The real service, and the log that a server would have saved for it.
@@ -42,10 +43,9 @@ fn Server.skip(edit self, from: Int, to: Int) {
 fn Server.take_snapshot(edit self, now: Int) { @log = @service.snapshot(SaveTime { at: now }) }
 
 fn Server.restart(edit self) {
-  @service = Service.new(config.parse(file_of([])))
-  for chunk in @log {
-    for record in decode_chunk(chunk) else panic("unreadable") { expect @service.replay(record) }
-  }
+  var replay = Replay.new(config.parse(file_of([])))
+  for chunk in @log { expect replay.read(chunk) }
+  @service = take replay.service
 }
 
 // The model and the server, which take each step together.

@@ -282,12 +282,6 @@ pub fn Ledger.change_rule(edit self, rule: Rule, now: Instant) {
   reorder(edit @by_full_at, rule.budget, @meters)
 }
 
-pub fn Ledger.round_up(edit self, now: Instant) {
-  budget = @rule.budget
-  for _, edit meter in @meters { meter = budget.round_up(meter, now) }
-  reorder(edit @by_full_at, budget, @meters)
-}
-
 fn reorder(edit by_full_at: SortedMap<(Int, Text), ()>, budget: Budget, meters: Map<Text, Meter>) {
   by_full_at.clear()
   for owner, meter in meters { _ = by_full_at.put((budget.full_at(meter), owner), ()) }

@@ -275,15 +275,6 @@ pub fn Limiter.change_rules(edit self, rules: [Rule], now: Instant) -> Changes {
   Changes { kept, added: rules.size - kept, removed: earlier.size - kept }
 }
 
-// Rounds what was used up to whole units, under each rule that `rules` gives another budget.
-pub fn Limiter.round_up_for(edit self, rules: [Rule], now: Instant) {
-  for rule in rules {
-    if @position_of(rule) is some(j) and @ledgers[j].rule.budget != rule.budget {
-      @ledgers[j].round_up(now)
-    }
-  }
-}
-
 // A change of rules never changes the budgets of a rule that it leaves as it was.
 pub proof fn an_unchanged_rule_keeps_its_budgets(
   before: Limiter,

@@ -12,8 +12,7 @@ const chunk_size = 64 << 10
 // A request is one record, so a crash keeps all of its effects or none. Replaying it works out its
 // limits again, by the setting in the last `config` before it.
 pub type Record =
-  // A snapshot begins with this. Older builds also wrote it for a reload, in which even a new
-  // steady limit rounded up what was used.
+  // A snapshot begins with this. Older builds also wrote it for a reload (see replay.stet).
   | rules(config: Config, at: Instant)
   | reloaded(config: Config, at: Instant)
   | verdict(id: Name, request: Request, verdict: Verdict, at: Instant)
@@ -113,14 +112,7 @@ pub fn decode_chunk(chunk: [u8]) -> List<Record>? {
 
 // Leaves out the meters that are full again, and the verdicts whose windows have ended.
 fn Service.each_record(self, now: Instant, put: fn(Record)) {
-  config = Config {
-    rules: @limiter.ledgers.map(ledger => ledger.rule),
-    retry_window: @recent.window,
-    max_remembered: @recent.capacity,
-    show_limits: @show_limits,
-  }
-
-  put(:rules(config, now))
+  put(:rules(@config(), now))
   for rule, ledger in @limiter.ledgers {
     put(:counts(rule, ledger.counts))
     ledger.each_meter(now, (owner, meter) => put(:meter(rule, owner, meter)))
@@ -137,11 +129,7 @@ pub fn Service.replay(edit self, record: Record) -> Bool {
   }
 
   match record {
-    :rules(config, at) => {
-      @limiter.round_up_for(config.rules, at)
-      _ = @reload(config, at)
-    }
-    :reloaded(config, at) => _ = @reload(config, at)
+    :rules(config, at) | :reloaded(config, at) => _ = @reload(config, at)
     :verdict(id, request, verdict, at) => return @decide_again(id, request, at) == verdict
     :skipped(from, to) => if from <= to { @skip(from, to) } else { return false }
     :date_ahead(_) => {}

@@ -1,5 +1,4 @@
 import codec
-import ./rule_files { per_user }
 
 fn Service.records(self, now: Instant) -> List<Record> {
   @snapshot(SaveTime { at: now }).flat_map(chunk => decode_chunk(chunk) else panic("unreadable"))
@@ -54,19 +53,6 @@ test "what was saved before show_limits still opens, and its verdicts keep their
   expect service.ask("check r3 ann red search 1", 40) == "allow r3 budget=hourly left=1 wait_ms=0"
   expect service.ask("check r4 ann red search 1", 40)
     == "allow r4 budget=hourly left=0 wait_ms=0 limit=3 full_ms=3599960"
-}
-
-test "a reload that an older build saved is replayed with the rounding that it had" {
-  var service = Service.new(config_of([per_user(10, "10s")]))
-  request = Request { user: "ann", team: "t", action: "x", cost: 10 }
-  records: List<Record> = [
-    :verdict("g1", request, :allow("u", 0), 0),
-    :rules(config_of([per_user(10, "10s")]), 100),
-    :verdict("g2", Request { ..request, cost: 1 }, :refuse("u", 0, 900), 100),
-    :rules(config_of([per_user(11, "10s")]), 500),
-    :verdict("g3", Request { ..request, cost: 2 }, :refuse("u", 1, 910), 500),
-  ]
-  for record in records { expect service.replay(record) }
 }
 
 test "a large snapshot is split into chunks, and loses nothing" {

@@ -34,6 +34,16 @@ pub fn Service.new(config: Config) -> Service {
   }
 }
 
+// The rules and settings that are in force.
+pub fn Service.config(self) -> Config {
+  Config {
+    rules: @limiter.ledgers.map(ledger => ledger.rule),
+    retry_window: @recent.window,
+    max_remembered: @recent.capacity,
+    show_limits: @show_limits,
+  }
+}
+
 // Takes up a new file of rules.
 pub fn Service.reload(edit self, config: Config, now: Instant) -> Changes {
   claim if have_distinct_names(config.rules) {

@@ -4,6 +4,7 @@ import semaphore
 import tasks
 import server/wal
 import ./config { Config }
+import ./replay { Replay }
 import ./service { Record, Service, State, decode_chunk, encode_chunk }
 import ./steady_clock { SteadyClock }
 import ./units { SaveTime }
@@ -49,7 +50,7 @@ pub fn in_turn<R: Owned, E>(work: fn() -> R fails E) -> R? fails E {
 // Locks the folder and replays what it holds. A new folder starts with `config`, and any other with
 // the rules that were saved.
 pub fn open(folder: Path, config: Config) -> Opened fails Failure {
-  var opened = keep_trying(() => replay(folder, config), e => e.cause is :other | :full) catch e {
+  var opened = keep_trying(() => read_log(folder, config), e => e.cause is :other | :full) catch e {
     fail Failure { reason: e.detail() }
   }
 
@@ -62,18 +63,10 @@ pub fn open(folder: Path, config: Config) -> Opened fails Failure {
   opened
 }
 
-fn replay(folder: Path, config: Config) -> Opened {
-  var service = Service.new(config), last_save: SaveTime? = none
-  log = wal.open(folder, "journal", chunk => {
-    for record in decode_chunk(chunk) else return false {
-      if not service.replay(record) { return false }
-      if record.time() is some(at) { last_save = SaveTime { at } }
-      if record is :date_ahead(ms) and edit last_save is some(save) { save.date_ahead_ms = ms }
-    }
-
-    true
-  })
-
+fn read_log(folder: Path, config: Config) -> Opened {
+  var replay = Replay.new(config)
+  log = wal.open(folder, "journal", chunk => replay.read(chunk))
+  Replay { service, last_save } = take replay
   Opened { log, service, last_save }
 }
 
