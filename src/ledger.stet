@@ -278,11 +278,19 @@ pub fn Ledger.change_rule(edit self, rule: Rule, now: Instant) {
   earlier = @rule.budget
   @rule = rule
   if rule.budget == earlier { return }
-  for _, edit meter in @meters { meter = rule.budget.carry_over(earlier, meter, now) }
-  reorder(edit @by_full_at, rule.budget, @meters)
+  rewrite_meters(edit @meters, edit @by_full_at, rule.budget, meter => {
+    rule.budget.carry_over(earlier, meter, now)
+  })
 }
 
-fn reorder(edit by_full_at: SortedMap<(Int, Text), ()>, budget: Budget, meters: Map<Text, Meter>) {
+// Changes every meter, and puts them in order again under `budget`.
+fn rewrite_meters(
+  edit meters: Map<Text, Meter>,
+  edit by_full_at: SortedMap<(Int, Text), ()>,
+  budget: Budget,
+  change: pure fn(Meter) -> Meter,
+) {
+  for _, edit meter in meters { meter = change(meter) }
   by_full_at.clear()
   for owner, meter in meters { _ = by_full_at.put((budget.full_at(meter), owner), ()) }
 }
@@ -299,8 +307,7 @@ pub fn Ledger.skip(edit self, from: Instant, to: Instant) {
 
   budget = @rule.budget
   if budget.refill is :reset(_) { return }
-  for _, edit meter in @meters { meter = budget.skip(meter, from, to) }
-  reorder(edit @by_full_at, budget, @meters)
+  rewrite_meters(edit @meters, edit @by_full_at, budget, meter => budget.skip(meter, from, to))
 }
 
 // Visits the meters that aren't full again.
