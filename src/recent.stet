@@ -1,6 +1,6 @@
 // The verdicts of the last retry window, by request id. Allowed verdicts and refusals share one set
 // of ids, but each kind has its own places.
-import ./places { Expiry, Places }
+import ./places { Expiry, Places, WindowTime }
 import ./units { Capacity, Instant, Name, Period }
 import ./verdict { Kind, Limits, Request, Verdict }
 
@@ -11,36 +11,46 @@ const forget_batch = 16
 pub data Answered {
   request: Request,
   verdict: Verdict,
-  keep_until: Int,           // The last millisecond of the retry window.
-  limits: Limits = :hidden,  // As first sent, since the setting and the budget may have changed.
+  limits: Limits,  // As first sent, since the setting and the budget may have changed.
 }
 
-fn Answered.later_by(take self, ms: Int) -> Answered {
-  keep_until = @keep_until.checked_add(ms) else panic("a saved window ends at no real time")
-  Answered { ..self, keep_until }
+data Entry { answered: Answered, keep_until: WindowTime }
+
+// An Entry as a snapshot has it.
+pub data SavedAnswer {
+  request: Request,
+  verdict: Verdict,
+  keep_until: Int,  // The last millisecond of the retry window, by the server's clock.
+  limits: Limits = :hidden,
 }
 
 pub type Recent {
   pub readonly window: Period,
   pub readonly capacity: Capacity,  // For each kind.
-  answers: Map<Name, Answered> = Map(),
+  entries: Map<Name, Entry> = Map(),
   places: [Places; 2] = [Places.new(), Places.new()],  // For each kind.
 
-  // Windows run on a clock that's this far behind the server's, so that one sum lengthens them all.
-  // Each `keep_until` in here is by that clock.
-  paused_ms: Instant = 0,
+  // How far WindowTime is behind the server's clock. So one sum lengthens every window.
+  paused_ms: Size = 0,
 }
   // Only a lower capacity can leave it with more of a kind than that.
   claim every method except [change_limits, restore] { @has_kept_limits(old self) }
 
   // Every verdict has a place of its own kind, and is due to be forgotten, so none can leak.
-  claim every id, answered in @answers {
-    @places[Int(answered.verdict.kind())].has(Expiry { id, keep_until: answered.keep_until })
+  claim every id, entry in @entries {
+    @places[Int(entry.answered.verdict.kind())].has(Expiry { id, keep_until: entry.keep_until })
   }
 
 pub fn Recent.new(window: Period, capacity: Capacity) -> Recent { Recent { window, capacity } }
 
-fn Recent.window_time(self, now: Instant) -> Int { now - @paused_ms }
+fn Recent.window_time(self, now: Instant) -> WindowTime { WindowTime { ms: now - @paused_ms } }
+
+// Moves the end of a window from one clock to the other. A saved one may be any Int.
+fn moved(keep_until: Int, by_ms: Int) -> Int {
+  keep_until.checked_add(by_ms) else panic("a saved window ends at no real time")
+}
+
+fn Entry.is_open_at(self, time: WindowTime) -> Bool { time.ms <= @keep_until.ms }
 
 // How many places of this kind it holds, counting those that are due to be freed.
 pub fn Recent.held(self, kind: Kind) -> Int { @places[Int(kind)].size() }
@@ -78,8 +88,8 @@ pub spec fn Recent.has_taken(self, before: Recent, new: Kind?, now: Instant) -> 
 }
 
 pub fn Recent.find(self, id: Str, now: Instant) -> read Answered? {
-  answered = try @answers.get(id)
-  if @window_time(now) <= answered.keep_until { answered } else { none }
+  entry = try @entries.get(id)
+  if entry.is_open_at(@window_time(now)) { entry.answered } else { none }
 }
 
 // Whether every verdict that `before` would find at `now` or later is still found then.
@@ -139,21 +149,26 @@ pub fn Recent.remember(
   // It takes one place of its own kind, for one window, and none of the other kind.
   claim @has_taken(old self, verdict.kind(), now)
 
-  @restore(id, Answered { request, verdict, keep_until: now + @window, limits })
+  @restore(id, SavedAnswer { request, verdict, keep_until: now + @window, limits })
 }
 
 // Adds a verdict with the window that it was given. A snapshot may have more of them than the
 // capacity, if that was lowered.
-pub fn Recent.restore(edit self, id: Name, take answered: Answered) {
-  kept = answered.later_by(-@paused_ms)
-  @places[Int(kept.verdict.kind())].add(Expiry { id, keep_until: kept.keep_until })
-  @answers[id] = kept
+pub fn Recent.restore(edit self, id: Name, take saved: SavedAnswer) {
+  keep_until = WindowTime { ms: moved(saved.keep_until, -@paused_ms) }
+  SavedAnswer { request, verdict, limits, .. } = take saved
+  @places[Int(verdict.kind())].add(Expiry { id, keep_until })
+  @entries[id] = Entry { answered: Answered { request, verdict, limits }, keep_until }
 }
 
-// Visits the verdicts that are still in their windows, with `keep_until` by the server's clock.
-pub fn Recent.each_answer(self, now: Instant, visit: fn(Name, take Answered)) {
-  for id, answered in @answers {
-    if @window_time(now) <= answered.keep_until { visit(id, answered.later_by(@paused_ms)) }
+// Visits the verdicts that are still in their windows.
+pub fn Recent.each_answer(self, now: Instant, visit: fn(Name, take SavedAnswer)) {
+  time = @window_time(now)
+  for id, entry in @entries {
+    if not entry.is_open_at(time) { continue }
+    Answered { request, verdict, limits } = entry.answered
+    keep_until = moved(entry.keep_until.ms, @paused_ms)
+    visit(id, SavedAnswer { request, verdict, keep_until, limits })
   }
 }
 
@@ -180,7 +195,7 @@ pub spec fn Recent.is_lengthened(self, before: Recent, from: Instant, to: Instan
 pub fn Recent.lengthen_windows(edit self, from: Instant, to: Instant) {
   claim @is_lengthened(old self, from, to)
 
-  @paused_ms = Instant.of(@paused_ms + to - from) else panic("the clock went back")
+  @paused_ms = Size.of(@paused_ms + to - from) else panic("the clock went back")
 }
 
 pub fn Recent.forget_expired(edit self, now: Instant) {
@@ -209,14 +224,15 @@ fn Recent.forget_oldest(edit self, kind: Kind, now: Instant) {
     expired = @places[Int(kind)].free_expired(time) else return
 
     // The id may have been used again since, for a verdict of either kind that has to stay.
-    if @answers.get(expired.id) is some(answered) and answered.keep_until < time {
-      @answers.swap_remove(expired.id)
+    if @entries.get(expired.id) is some(entry) and not entry.is_open_at(time) {
+      @entries.swap_remove(expired.id)
     }
   }
 }
 
 pub proof fn verdicts_are_bounded(recent: Recent, kind: Kind) {
-  spec ids = recent.answers.keys().filter(id => recent.answers.get(id)?.verdict.kind() == kind)
+  spec ids =
+    recent.entries.keys().filter(id => recent.entries.get(id)?.answered.verdict.kind() == kind)
   claim ids.size <= recent.held(kind)
 
   spec held = recent.places[Int(kind)].items().map(place => place.id)

@@ -11,7 +11,7 @@ test "a verdict is found until the end of its window, and then its memory is fre
   expect recent.find("r1", 1101) is none
 
   recent.forget_expired(1101)
-  expect recent.answers.is_empty() and Kind.all.all(kind => recent.held(kind) == 0)
+  expect recent.entries.is_empty() and Kind.all.all(kind => recent.held(kind) == 0)
 }
 
 test "an id that's used again isn't forgotten along with its first use" {

@@ -4,7 +4,7 @@ part of service
 import bytes { Bytes }
 import ./budget { Meter }
 import ./ledger { Counts }
-import ./recent { Answered }
+import ./recent { SavedAnswer }
 import ./units { SaveTime }
 
 const chunk_size = 64 << 10
@@ -22,7 +22,7 @@ pub type Record =
   // These are only in a snapshot. `rule` is a position in its rules.
   | counts(rule: Size, counts: Counts)
   | meter(rule: Size, owner: Text, meter: Meter)
-  | remembered(id: Name, answered: Answered)
+  | remembered(id: Name, answered: SavedAnswer)
 
 pub Record is Bytes
 

@@ -7,6 +7,7 @@ part of service
 
 import ./budget { a_step_stays_covered, waiting_stays_covered }
 import ./ledger { Ledger }
+import ./recent { Answered }
 import ./rule { Rule }
 import ./units { Units }
 
