@@ -24,7 +24,7 @@ pub type Ledger {
   by_full_at: SortedMap<(Int, Text), ()> = SortedMap.new(),  // The same owners, soonest full first.
 }
   // Only a lower `max_owners` can leave it with more owners than that.
-  claim every pub method except [change_rule, restore_meter] { @has_kept_limit(old self) }
+  claim every pub method except [change_rule, restore_meter] { @has_kept_to_max_owners(old self) }
 
   // The order lists each meter once, by the time that it's really full.
   claim @by_full_at.is_valid()
@@ -101,7 +101,7 @@ pub spec fn Ledger.is_uncharged(self, before: Ledger) -> Bool { identical(@meter
 pub spec fn Ledger.is_at_capacity(self) -> Bool { @meters.size >= @rule.max_owners }
 
 // Whether it has the rule that `before` had, and hasn't grown past that rule's `max_owners`.
-pub spec fn Ledger.has_kept_limit(self, before: Ledger) -> Bool {
+pub spec fn Ledger.has_kept_to_max_owners(self, before: Ledger) -> Bool {
   @rule == before.rule and @meters.size <= max(before.meters.size, @rule.max_owners)
 }
 
@@ -132,7 +132,7 @@ pub spec fn Ledger.has_recorded(
   is_over = not before.has_room_for(request, now)
   is_due = was_allowed and applies and not is_over
   is_untracked = is_due and before.lacks_place_for(request)
-  @has_kept_limit(before)
+  @has_kept_to_max_owners(before)
     and @counts.checked == before.counts.checked + Int(applies)
     and @counts.over == before.counts.over + Int(is_over)
     and @counts.over_but_allowed == before.counts.over_but_allowed + Int(is_over and was_allowed)

@@ -34,7 +34,7 @@ pub type Recent {
   paused_ms: Size = 0,
 }
   // Only a lower capacity can leave it with more of a kind than that.
-  claim every method except [change_limits, restore] { @has_kept_limits(old self) }
+  claim every method except [set_window_and_capacity, restore] { @has_kept_to_capacity(old self) }
 
   // Every verdict has a place of its own kind, and is due to be forgotten, so none can leak.
   claim every id, entry in @entries {
@@ -57,8 +57,8 @@ pub fn Recent.held(self, kind: Kind) -> Int { @places[Int(kind)].size() }
 
 pub fn Recent.has_room(self, kind: Kind) -> Bool { @held(kind) < @capacity }
 
-// Whether it has the limits that `before` had, and neither kind has grown past its capacity.
-pub spec fn Recent.has_kept_limits(self, before: Recent) -> Bool {
+// Whether it has the window and capacity that `before` had, and neither kind has grown past that.
+pub spec fn Recent.has_kept_to_capacity(self, before: Recent) -> Bool {
   @window == before.window
     and @capacity == before.capacity
     and every kind: Kind { @held(kind) <= max(before.held(kind), @capacity) }
@@ -173,7 +173,7 @@ pub fn Recent.each_answer(self, now: Instant, visit: fn(Name, take SavedAnswer))
 }
 
 // Only later verdicts get the new window, and none is forgotten to meet the new capacity.
-pub fn Recent.change_limits(edit self, window: Period, capacity: Capacity) {
+pub fn Recent.set_window_and_capacity(edit self, window: Period, capacity: Capacity) {
   claim identical(self, Recent { ..old self, window, capacity })
 
   @window = window

@@ -34,7 +34,7 @@ test "a backlog of one kind doesn't delay freeing a place of the other" {
 test "verdicts that were given a shorter window free their places first" {
   var recent = Recent.new(100, 2)
   recent.remember("long", request, :unlimited, :hidden, 0)
-  recent.change_limits(10, 2)
+  recent.set_window_and_capacity(10, 2)
   recent.remember("short", request, :unlimited, :hidden, 1)
   recent.forget_expired(12)
   expect recent.has_room(:allowed) and recent.find("long", 100) is not none
@@ -43,7 +43,7 @@ test "verdicts that were given a shorter window free their places first" {
 test "after the capacity is lowered, one call finds a place as soon as fewer are in their windows" {
   var recent = Recent.new(100, 50)
   for i in 0..50 { recent.remember("r{i}", request, refusal, :hidden, i) }
-  recent.change_limits(100, 2)
+  recent.set_window_and_capacity(100, 2)
   now = each(100, 148, 149)
   recent.forget_expired(now)
   expect recent.held(:refused) == 150 - now and recent.has_room(:refused) == (now == 149)

@@ -59,7 +59,7 @@ pub fn Service.reload(edit self, config: Config, now: Instant) -> Changes {
   }
 
   @show_limits = config.show_limits
-  @recent.change_limits(config.retry_window, config.max_remembered)
+  @recent.set_window_and_capacity(config.retry_window, config.max_remembered)
   @limiter.change_rules(config.rules, now)
 }
 
@@ -191,9 +191,11 @@ pub fn Service.answer(edit self, datagram: [u8], now: Instant) -> Text? {
     @limiter.ledgers[i].counts.untracked == ledger.counts.untracked or ledger.is_crowded_at(now)
   }
 
-  // No datagram takes a table past its limit.
-  claim @recent.has_kept_limits(old @recent)
-  claim every i, ledger in old @limiter.ledgers { @limiter.ledgers[i].has_kept_limit(ledger) }
+  // No datagram takes a table past `max_remembered` or `max_owners`.
+  claim @recent.has_kept_to_capacity(old @recent)
+  claim every i, ledger in old @limiter.ledgers {
+    @limiter.ledgers[i].has_kept_to_max_owners(ledger)
+  }
 
   // Only a new request's verdict takes a place, which is of its own kind, and was free.
   claim if protocol.parse(datagram) returns some(message) {
@@ -273,7 +275,7 @@ fn Service.check(edit self, id: Name, request: Request, now: Instant) -> Decisio
   }
 
   claim @recent.agrees_with(old @recent, now, except_id: id)
-  claim @recent.keeps_all_of(old @recent, now) and @recent.has_kept_limits(old @recent)
+  claim @recent.keeps_all_of(old @recent, now) and @recent.has_kept_to_capacity(old @recent)
 
   // A request that gets an error isn't charged.
   claim if fails { identical(self, old self) }
