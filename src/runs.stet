@@ -109,7 +109,7 @@ proof fn a_charge_is_a_step(
 }
 
 // Returns the total that a run's replies grant from one owner's budget under one enforced rule.
-// From any state, that's never more than the budget permits.
+// From any state, that's never more than the budget permits, or than the owner had and has earned.
 pub fn nobody_overspends(
   edit service: Service,
   rule_index: Size,
@@ -121,7 +121,10 @@ pub fn nobody_overspends(
   require service.limiter.ledgers.get(rule_index) is some(ledger) and not ledger.rule.is_trial
   require is_in_order(start, arrivals, end)
 
-  claim (old service).limiter.ledgers[rule_index].rule.budget.permits(result, start, end)
+  spec at_start = (old service).limiter.ledgers[rule_index]
+  spec first = at_start.meter(owner)
+  claim at_start.rule.budget.permits(result, start, end)
+  claim at_start.rule.budget.affords(result, first, start, end)
 
   rule = copy service.limiter.ledgers[rule_index].rule
   var spent: i128 = 0
@@ -132,19 +135,19 @@ pub fn nobody_overspends(
     // What has been granted and what's still in the meter are together within the budget.
     invariant service.limiter.ledgers.get(rule_index) is some(ledger)
       and ledger.rule == rule
-      and rule.budget.covers(spent, ledger.meter(owner), start, now)
+      and rule.budget.covers(spent, first, ledger.meter(owner), start, now)
 
     spec before = service.limiter.ledgers[rule_index].meter(owner)
     cost = cost_to(rule, owner, service.grant(arrival))
     spec after = service.limiter.ledgers[rule_index].meter(owner)
-    proof waiting_stays_covered(rule.budget, spent, before, start, now, arrival.at)
-    proof a_step_stays_covered(rule.budget, spent, before, cost, after, start, arrival.at)
+    proof waiting_stays_covered(rule.budget, spent, first, before, start, now, arrival.at)
+    proof a_step_stays_covered(rule.budget, spent, first, before, cost, after, start, arrival.at)
     spent += cost
     spec now = arrival.at
   }
 
   spec last = service.limiter.ledgers[rule_index].meter(owner)
-  proof waiting_stays_covered(rule.budget, spent, last, start, now, end)
+  proof waiting_stays_covered(rule.budget, spent, first, last, start, now, end)
   spent
 }
 
