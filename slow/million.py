@@ -1,5 +1,5 @@
 #!/usr/bin/env python3
-"""Saves a million owners and a million verdicts, and prints the sizes and times in README.md.
+"""Saves a million owners and a million verdicts, and prints DIR's size and how long each step takes.
 
 Run it in an empty folder, with the built server in PROGRAM and a free UDP port in PORT. An argument
 sets the length of ids and names, which is 20 by default.

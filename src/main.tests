@@ -69,12 +69,6 @@ pub type Millis = Int where 0 <= it <= 900
 
 pub fn ms(count: Millis) -> Duration { Duration.from_ms(count) }
 
-// After one change, this returns about half a second before the log's timer makes a snapshot.
-pub fn wait_for_hourly_snapshot() {
-  wait(1h, jumps: 1)
-  wait(56s)
-}
-
 test "the server doesn't start with a bad or missing file of rules" {
   with_server("[]", autostart: false, () => {
     if each(false, true) { remove_file("rules.json") }

@@ -3,10 +3,7 @@ import tasks
 import server/scenarios {
   checkpoint, kill, power_loss, reload_config, send_sigterm, set_disk_fault, start, wait,
 }
-import ../main {
-  Millis, after, ask, connect_callers, ms, one_kept, reload, saving, wait_for_hourly_snapshot,
-  with_server,
-}
+import ../main { Millis, after, ask, connect_callers, ms, one_kept, reload, saving, with_server }
 import ../rule_files { file_of, plan }
 
 with scenarios
@@ -19,6 +16,12 @@ type Work =
   | first_start
   | start
   | start_after_kill
+
+// After one change, this returns about half a second before the log's timer makes a snapshot.
+fn wait_for_hourly_snapshot() {
+  wait(1h, jumps: 1)
+  wait(56s)
+}
 
 fn fail_syncs(length: Duration) {
   set_disk_fault(:error, optional: true)
